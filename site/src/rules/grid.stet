@@ -3,6 +3,9 @@
 // A square. Columns count from the left, and rows count up from the pitcher's floor.
 pub data Cell { x: Int, y: Int }
 
+// A row or a column of a pitcher, or a count of them. No pitcher comes near the limit.
+pub type Span = Int where 0 <= it <= 99
+
 // A quarter turn, where `left` is counterclockwise.
 pub type Turn = left | right
 

@@ -1,0 +1,37 @@
+// The room that a stone has to move in.
+import ./grid { Cell, Span }
+import ./stones { Pose }
+
+// How many columns the crow will fly to either side of the mouth.
+const leash = 3
+
+// `open` has the pitcher's cells that hold no stone. The rows from `rim` up are sky, and everything
+// else is solid. `mouth` is a column that the neck opens into.
+pub data Space { rim: Span, mouth: Span, open: Set<Cell> }
+
+pub fn Space.is_clear(self, cell: Cell) -> Bool {
+  claim result == (cell.y >= @rim or @open.has(cell))
+
+  cell.y >= @rim or @open.has(cell)
+}
+
+// Where the crow first holds a stone: over the mouth, with all of it in the sky.
+pub fn Space.entry(self) -> Pose { Pose { at: Cell { x: @mouth, y: @rim + stones.reach } } }
+
+// The sky has no end, but the crow keeps near the mouth.
+pub fn Space.is_in_range(self, at: Cell) -> Bool {
+  at.y < @rim or (at.y <= @rim + stones.reach and @mouth - leash <= at.x <= @mouth + leash)
+}
+
+pub fn Space.without(self, taken: [Cell]) -> Space {
+  claim result.rim == @rim and result.mouth == @mouth
+  claim every cell: Cell {
+    result.open.has(cell) == (@open.has(cell) and not taken.has(cell))
+  }
+
+  claim result.open.size >= @open.size - taken.size
+
+  var open = copy @open
+  for cell in taken { open.swap_remove(cell) }
+  Space { rim: @rim, mouth: @mouth, open }
+}
