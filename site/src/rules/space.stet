@@ -9,11 +9,7 @@ const leash = 3
 // else is solid. `mouth` is a column that the neck opens into.
 pub data Space { rim: Span, mouth: Span, open: Set<Cell> }
 
-pub fn Space.is_clear(self, cell: Cell) -> Bool {
-  claim result == (cell.y >= @rim or @open.has(cell))
-
-  cell.y >= @rim or @open.has(cell)
-}
+pub fn Space.is_clear(self, cell: Cell) -> Bool { cell.y >= @rim or @open.has(cell) }
 
 // Where the crow first holds a stone: over the mouth, with all of it in the sky.
 pub fn Space.entry(self) -> Pose { Pose { at: Cell { x: @mouth, y: @rim + stones.reach } } }
@@ -23,6 +19,8 @@ pub fn Space.is_in_range(self, at: Cell) -> Bool {
   at.y < @rim or (at.y <= @rim + stones.reach and @mouth - leash <= at.x <= @mouth + leash)
 }
 
+pub fn Space.room_below(self, row: Int) -> Int { @open.count(cell => cell.y < row) }
+
 pub fn Space.without(self, taken: [Cell]) -> Space {
   claim result.rim == @rim and result.mouth == @mouth
   claim every cell: Cell {
@@ -30,6 +28,11 @@ pub fn Space.without(self, taken: [Cell]) -> Space {
   }
 
   claim result.open.size >= @open.size - taken.size
+  claim every row: Int { result.room_below(row) <= @room_below(row) }
+  claim every row: Int {
+    (result.room_below(row) < @room_below(row))
+      == any cell in taken { cell.y < row and @open.has(cell) }
+  }
 
   var open = copy @open
   for cell in taken { open.swap_remove(cell) }
