@@ -1,0 +1,124 @@
+// One try at a puzzle: where each stone is, and what the crow may do next.
+import ./carry { Carry, Move }
+import ./grid { Cell }
+import ./puzzle { Puzzle }
+import ./space { Space }
+import ./stones { Stone }
+import ./water { Surface }
+
+// `seated` is in the order that the stones went in, and `space` is the room that they leave.
+pub type Game {
+  pub readonly puzzle: Puzzle,
+  pub readonly bank: List<Stone>,
+  pub readonly beak: Carry?,
+  pub readonly seated: List<Carry>,
+  pub readonly space: Space,
+}
+  // Every stone is on the bank, in the beak or in the pitcher, exactly once.
+  claim every stone: Stone {
+    @bank.count(other => other == stone)
+        + Int(@beak?.stone == stone)
+        + @seated.count(other => other.stone == stone)
+      == Int(@puzzle.stones.has(stone))
+  }
+  // Each stone's path was clear of the clay and of all the stones that went in before it.
+  claim is_left_by(@space, @puzzle.pitcher, @seated)
+  claim every i, stone in @seated { is_left_by(stone.space, @puzzle.pitcher, @seated[..i]) }
+  claim if @beak is some(held) { identical(held.space, @space) }
+  // A seated stone is wholly inside the pitcher, and shares no cell with another.
+  claim every i, stone in @seated {
+    every cell in stone.cells() {
+      @puzzle.pitcher.open.has(cell) and not is_covered(cell, @seated[..i])
+    }
+  }
+  // There's room for the water, whatever goes in next.
+  claim @puzzle.water + @bank.sum(stone => stone.bulk()) + (@beak?.stone.bulk() else 0)
+    <= @space.open.size
+
+spec fn is_covered(cell: Cell, stones: [Carry]) -> Bool {
+  any stone in stones { stone.cells().has(cell) }
+}
+
+spec fn is_left_by(space: Space, pitcher: Space, stones: [Carry]) -> Bool {
+  space.rim == pitcher.rim and space.mouth == pitcher.mouth and every cell: Cell {
+    space.open.has(cell) == (pitcher.open.has(cell) and not is_covered(cell, stones))
+  }
+}
+
+pub fn Game.new(puzzle: Puzzle) -> Game {
+  claim identical(result.puzzle, puzzle) and result.bank == puzzle.stones
+
+  Game { puzzle, bank: puzzle.stones, beak: none, seated: [], space: puzzle.pitcher }
+}
+
+// Takes a stone from the bank, if it's there, the beak is empty and the crow is still thirsty.
+pub fn Game.pick_up(edit self, stone: Stone) -> Bool {
+  claim result == (old @beak is none and old @bank.has(stone) and not old @is_won())
+  claim if result { @beak?.stone == stone } else { identical(self, old self) }
+  claim is_pitcher_unchanged(self, old self)
+
+  if @beak is not none or @is_won() { return false }
+  at = @bank.find(stone) else return false
+  _ = @bank.remove(at)
+  @beak = Carry(stone, @space)
+  true
+}
+
+pub fn Game.put_back(edit self) {
+  claim @beak is none and is_pitcher_unchanged(self, old self)
+
+  held = @beak.take() else return
+  @bank.push(held.stone)
+}
+
+// Returns false if the beak is empty, or if something is in the stone's way.
+pub fn Game.move(edit self, move: Move) -> Bool {
+  claim @bank == old @bank and is_pitcher_unchanged(self, old self)
+
+  if edit @beak is some(held) { held.move(move) } else { false }
+}
+
+// Where the stone in the beak would come to rest. It's none if it would stick out of the pitcher.
+pub fn Game.landing(self) -> Carry? {
+  var stone = try copy @beak
+  stone.sink()
+  if stone.cells().all(cell => cell.y < @space.rim) { stone } else { none }
+}
+
+// Lets the stone in the beak sink to its landing. If it has none, the crow keeps hold of it.
+pub fn Game.let_go(edit self) -> Bool {
+  claim result == (old @landing() is not none)
+  claim identical(@puzzle, old @puzzle)
+
+  // The stones that were already seated stay where they are.
+  claim if old @landing() is some(stone) {
+    identical(@seated, old @seated + [stone])
+  } else {
+    identical(self, old self)
+  }
+
+  stone = @landing() else return false
+  @space = @space.without(stone.cells())
+  @seated.push(stone)
+  @beak = none
+  true
+}
+
+spec fn is_pitcher_unchanged(game: Game, before: Game) -> Bool {
+  identical(game.puzzle, before.puzzle) and identical(game.seated, before.seated)
+}
+
+// The room that's left for the water. A stone takes up room while it's still in the beak, too.
+pub fn Game.room(self) -> Space {
+  if @beak is some(held) { @space.without(held.cells()) } else { @space }
+}
+
+pub fn Game.surface(self) -> Surface {
+  // However the stones lie, all of the puzzle's water is under the surface, and no more.
+  claim @room().room_below(result.row) + result.wet == @puzzle.water
+
+  water.surface(@room(), @puzzle.water)
+}
+
+// The crow can't drink with a stone in her beak.
+pub fn Game.is_won(self) -> Bool { @beak is none and @surface().reaches(@puzzle.mark) }
