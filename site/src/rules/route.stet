@@ -1,0 +1,78 @@
+// Searches for the ways that a stone can go. A search only proposes moves, and Carry checks each
+// one again as it's made.
+import ./carry { Carry, Move }
+import ./game { Game }
+import ./grid { Cell }
+import ./puzzle { Seat }
+import ./space { Space }
+import ./stones { Pose, Stone }
+
+const slides: List<Move> = carry.Direction.all.map(direction => Move.slide(direction))
+const all_moves: List<Move> = slides + [Move.turn(:left), Move.turn(:right)]
+
+// A pose that a search has found. `way_in` has the index of the one before it, and the move
+// between.
+data Found { pose: Pose, way_in: (Int, Move)? = none }
+
+// Every pose that these moves can bring a stone to, with the nearest first.
+fn explore(start: Carry, moves: [Move]) -> List<Found> {
+  var found: List<Found> = [Found { pose: start.pose }]
+  var seen = Set.of([wrapped(start.pose)])
+  var next = 0
+  while next < found.size {
+    for move in moves {
+      pose = carry.after(start.space, start.stone, found[next].pose, move) else continue
+      if seen.add(wrapped(pose)) { found.push(Found { pose, way_in: (next, move) }) }
+    }
+
+    next += 1
+  }
+
+  found
+}
+
+fn wrapped(pose: Pose) -> Pose { Pose { at: pose.at, turns: pose.turns.floor_mod(4) } }
+
+fn moves_to(found: [Found], end: Int) -> List<Move> {
+  var moves = List<Move>()
+  var at = end
+  while found[at].way_in is some((previous, move)) {
+    moves.push(move)
+    at = previous
+  }
+
+  moves.reversed()
+}
+
+// Every pose that a stone can be brought to from the neck.
+pub fn poses(space: Space, stone: Stone) -> List<Pose> {
+  explore(Carry(stone, space), all_moves).map(found => found.pose)
+}
+
+// The slides that bring a stone as near to a cell as it can get without turning.
+pub fn toward(stone: Carry, target: Cell) -> List<Move> {
+  found = explore(stone, slides)
+  distance = (found.map(it => it.pose.at.minus(target))).map(gap => gap.x * gap.x + gap.y * gap.y)
+  nearest = distance.find(distance.min() else 0) else panic("a search finds at least its start")
+  moves_to(found, nearest)
+}
+
+// The game after a stone is carried from the bank to a seat, or none if it can't get there and
+// stay.
+pub fn seated(game: Game, seat: Seat) -> Game? {
+  var next = copy game
+  next.put_back()
+  if not next.pick_up(seat.stone) { return none }
+
+  cells = seat.cells()
+  found = explore(try next.beak, all_moves)
+  end = try found.find_where(it => Seat { stone: seat.stone, pose: it.pose }.covers_just(cells))
+  for move in moves_to(found, end) { _ = next.move(move) }
+  if seat.covers_just((try next.landing()).cells()) and next.let_go() { next } else { none }
+}
+
+pub fn all_seated(game: Game, seats: [Seat]) -> Game? {
+  var next = copy game
+  for seat in seats { next = try seated(next, seat) }
+  next
+}

@@ -1,0 +1,46 @@
+// The neck bends to the left, and a chamber on the right is cut off from it by clay.
+const bent = """
+  ###..###
+  #....###
+  #..###..
+  #..###..
+  #~~#####
+  #oo#####
+  #oo#####
+  """
+
+fn new_game() -> Game {
+  Game(puzzle.drawn(bent, "o", "tb") else panic("the pitcher is misdrawn"))
+}
+
+fn seat(stone: Stone, x: Int, y: Int, turns: Int = 0) -> Seat {
+  Seat { stone, pose: Pose { at: Cell { x, y }, turns } }
+}
+
+fn led_to(stone: Stone, x: Int, y: Int) -> (Int, Int) {
+  var held = Carry(stone, new_game().space)
+  for move in toward(held, Cell { x, y }) { expect held.move(move) }
+  (held.pose.at.x, held.pose.at.y)
+}
+
+test "a stone is led round a bend, and as near as it can get to a cell that it can't reach" {
+  expect led_to(:bean, 1, 0) == (1, 0)
+  expect led_to(:pip, 7, 3) == (4, 5)
+  expect led_to(:twig, 2, 0) == (2, 7)
+}
+
+test "a seat is taken only if there's a path to it and something to rest on" {
+  expect seated(new_game(), seat(:bean, 1, 0))?.seated.size == 1
+  expect seated(new_game(), seat(:bean, 1, 0, turns: 1))?.seated.size == 1
+  expect seated(new_game(), seat(:bean, 1, 1)) is none
+  expect seated(new_game(), seat(:bean, 6, 3)) is none
+  expect seated(new_game(), seat(:loaf, 1, 0)) is none
+}
+
+test "a stone can't pass one that's already seated" {
+  jar = puzzle.drawn("#..#\n#..#\n#..#\n#~##\n#i##", "i", "b") else panic("the jar is misdrawn")
+  lid = seat(:bean, 1, 2)
+  expect seated(Game(jar), lid) is not none
+  expect seated(Game(jar), seat(:pip, 1, 0)) is not none
+  expect all_seated(Game(jar), [lid, seat(:pip, 1, 0)]) is none
+}
