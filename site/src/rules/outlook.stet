@@ -1,0 +1,84 @@
+// How a game is going: what's left to fill, what has gone to waste, and whether there's still hope.
+import ./game { Game }
+import ./grid { Cell }
+import ./route
+import ./space { Space }
+
+pub type Verdict = thirsty | drinking | too_little_stone | no_way_in
+
+// How many more cells of stone have to go under the mark. A stone in the beak counts as far as it
+// has been dipped.
+pub fn shortfall(game: Game) -> Int {
+  claim if game.is_won() { result == 0 }
+
+  max(game.room().room_below(game.puzzle.mark) - game.puzzle.water, 0)
+}
+
+// The verdict on the stones that are seated. One in the beak counts as being on the bank.
+pub fn verdict(game: Game) -> Verdict {
+  var settled = copy game
+  settled.put_back()
+  if settled.is_won() { return :drinking }
+
+  // With no shortfall, the water is trapped under a plug, and it would take one more cell to lift
+  // it.
+  needed = max(shortfall(settled), 1)
+  if settled.bank.sum(stone => stone.bulk()) < needed { return :too_little_stone }
+  if can_reach(settled, needed) { :thirsty } else { :no_way_in }
+}
+
+// Whether the stones on the bank can get to this many cells under the mark, between them. Seating a
+// stone only takes room away, so a cell that's out of reach stays out of reach.
+fn can_reach(game: Game, needed: Int) -> Bool {
+  var reached = Set<Cell>()
+
+  // The smallest stones reach the most, so trying them first usually ends the search at once.
+  for stone in game.bank.sorted_by(stone => stone.bulk()) {
+    for pose in route.poses(game.space, stone) {
+      cells = stone.cells(pose)
+      if cells.any(cell => cell.y >= game.space.rim) { continue }
+      reached.extend(cells.filter(cell => cell.y < game.puzzle.mark))
+    }
+
+    if reached.size >= needed { return true }
+  }
+
+  false
+}
+
+// The pockets under the mark that the stones have shut off from the neck.
+pub fn hollows(space: Space, mark: Int) -> List<List<Cell>> {
+  var left = copy space.open
+  for cell in space.open {
+    if cell.y == space.rim - 1 { _ = take_pocket(edit left, cell) }
+  }
+
+  var pockets = List<List<Cell>>()
+  for cell in space.open.keys().sorted_by(cell => (cell.y, cell.x)) {
+    pocket = take_pocket(edit left, cell).filter(part => part.y < mark)
+    if not pocket.is_empty() { pockets.push(pocket) }
+  }
+
+  pockets
+}
+
+// Removes `start` and all that's joined to it from the cells, and returns them.
+fn take_pocket(edit cells: Set<Cell>, start: Cell) -> List<Cell> {
+  var pocket = List<Cell>()
+  var waiting: List<Cell> = [start]
+  while waiting.pop() is some(cell) {
+    if cells.swap_remove(cell) {
+      pocket.push(cell)
+      waiting.extend(cell.neighbors())
+    }
+  }
+
+  pocket
+}
+
+pub type Feathers = Int where 1 <= it <= 3
+
+// A win with as few stones as the plan has earns three feathers, and one stone more earns two.
+pub fn feathers(stones_used: Size, fewest: Size) -> Feathers {
+  (3 - (stones_used - fewest)).clamp(1, 3)
+}

@@ -1,0 +1,80 @@
+import ./puzzle { Seat }
+import ./levels
+import ./stones { Pose, Stone }
+
+// From the floor up, the rows hold 3, 3, 2, 2, 2, 2 and 2 cells. The mark is 3 rows up.
+const jar = """
+  #..##
+  #..##
+  #..##
+  #..##
+  #~~##
+  #oo~#
+  #oo~#
+  """
+
+fn after(spares: Str, seats: [Seat]) -> Game {
+  start = Game(puzzle.drawn(jar, "o", spares) else panic("the jar is misdrawn"))
+  route.all_seated(start, seats) else panic("a seat can't be reached")
+}
+
+fn seat(stone: Stone, x: Int, y: Int, turns: Int = 0) -> Seat {
+  Seat { stone, pose: Pose { at: Cell { x, y }, turns } }
+}
+
+test "the shortfall is the stone that has yet to go under the mark" {
+  expect shortfall(after("t", [])) == 4
+  expect shortfall(after("t", [seat(:twig, 1, 1, turns: 1)])) == 1
+  expect shortfall(after("t", [seat(:loaf, 1, 0)])) == 0
+}
+
+test "the crow drinks at the mark" {
+  expect verdict(after("t", [])) == :thirsty
+  expect verdict(after("t", [seat(:loaf, 1, 0)])) == :drinking
+}
+
+test "there's no hope once the stones that are left can't get in" {
+  expect verdict(after("t", [seat(:twig, 2, 1, turns: 1)])) == :no_way_in
+}
+
+test "there's no hope once too much stone is above the mark" {
+  game = after("b", [seat(:bean, 1, 0, turns: 1), seat(:loaf, 1, 2)])
+  expect shortfall(game) == 0 and verdict(game) == :too_little_stone
+}
+
+test "a hollow is a pocket under the mark with no way to the neck" {
+  expect hollows(after("t", []).space, 3).is_empty()
+  expect hollows(after("t", [seat(:twig, 1, 1, turns: 1)]).space, 3).is_empty()
+  expect hollows(after("t", [seat(:loaf, 1, 0)]).space, 3)
+    == [[Cell { x: 3, y: 0 }, Cell { x: 3, y: 1 }]]
+
+  split = after("b", [seat(:bean, 2, 0, turns: 1), seat(:loaf, 1, 2)])
+  expect hollows(split.space, 3).map(pocket => pocket.size) == [2, 2]
+}
+
+test "a game that follows the plan is never called hopeless" {
+  puzzle = levels.all[each(0..levels.all.size)].puzzle
+  var game = Game(puzzle)
+  for planned in puzzle.plan {
+    expect verdict(game) == :thirsty
+    game = route.seated(game, planned) else panic("the plan can't be followed")
+  }
+
+  expect verdict(game) == :drinking
+}
+
+test "a game that's called hopeless is never won afterward" (choices: [(u8, u8); 6]) {
+  var game = Game(levels.all[1].puzzle), is_hopeless = false
+  for (which, where_to) in choices {
+    if game.bank.is_empty() or game.is_won() { break }
+    stone = game.bank[Int(which) % game.bank.size]
+    lowest_first = route.poses(game.space, stone).sorted_by(pose => pose.at.y)
+    game = route.seated(game, Seat { stone, pose: lowest_first[Int(where_to) % 8] }) else continue
+    expect not (is_hopeless and game.is_won())
+    is_hopeless = is_hopeless or verdict(game) is :too_little_stone | :no_way_in
+  }
+}
+
+test "each stone over the fewest costs a feather, but a win always earns one" {
+  expect [5, 6, 7, 8].map(used => feathers(used, 5)) == [3, 2, 1, 1]
+}
