@@ -1,16 +1,15 @@
-import ./picture/pitcher { Pitcher }
+import ./picture/landscape { Landscape }
 import ./rules/game { Game }
 import ./rules/levels
-import ./rules/route
+import ./scene { Scene }
 
 view Page() {
-  <main>
-    <h1>"The Crow's Pitcher"</h1>
-    for i, level in levels.all key i {
-      game = route.all_seated(Game(level.puzzle), level.puzzle.plan[..3]) else continue
-      <svg viewBox="-2 -12 16 14" width="310" role="img" aria-label={level.name}>
-        <Pitcher game={game} id={i}></Pitcher>
-      </svg>
-    }
+  level = levels.all[0]
+
+  <main class="game">
+    <div class="backdrop"><Landscape/></div>
+    <header class="masthead"><h1>"The Crow's Pitcher"</h1></header>
+    <div class="stage"><Scene game={Game(level.puzzle)} label={level.name}/></div>
+    <div class="ground"></div>
   </main>
 }

@@ -6,9 +6,12 @@ pub data Point { x: F64, y: F64 }
 pub Point is vector
 
 pub fn Point.text(self) -> Text { "{@x.to_fixed(2)} {@y.to_fixed(2)}" }
-pub fn Point.length(self) -> F64 { (@x * @x + @y * @y).sqrt() }
 
 pub fn center(cell: Cell) -> Point { Point { x: F64(cell.x) + 0.5, y: -F64(cell.y) - 0.5 } }
+
+pub fn cell_at(point: Point) -> Cell {
+  Cell { x: point.x.floor().to_int_clamped(-99, 99), y: (-point.y).floor().to_int_clamped(-99, 99) }
+}
 
 // The edges of a group of cells, as loops with a point at every corner of the grid that they pass.
 pub fn loops(cells: [Cell]) -> List<List<Point>> {

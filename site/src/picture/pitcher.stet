@@ -19,6 +19,7 @@ pub view Pitcher(game: Game, id: Int, children: view()) {
         <rect class="deep" x="-1" width="16" height="16"/>
       </g>
     </g>
+    <path class="dots" d={dots(@puzzle)}/>
     <g class="seated">
       for seated in game.seated key seated.stone {
         <Pebble stone={seated.stone} pose={seated.pose}/>
@@ -64,7 +65,6 @@ view Clay(puzzle: Puzzle, shape: Pot, id: Int) {
     <path class="glaze" d="M -2 {0.12 - @rim} h 18"/>
     <path class="clay-edge" d={@body}/>
     <path class="inside" d={@cavity}/>
-    <path class="dots" d={dots(puzzle)}/>
   </g>
 }
 

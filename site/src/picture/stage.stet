@@ -1,0 +1,109 @@
+// Where things go in the picture of a game: its frame, the crow, and the thread that she holds.
+import ../rules/carry { Carry }
+import ../rules/game { Game }
+import ../rules/grid { Cell }
+import ../rules/route
+import ../rules/space { Space }
+import ./crow { Stance }
+import ./outline { Point }
+import ./pot { Pot, Side }
+
+// The part of the picture that's on the screen.
+pub data Frame { left: F64, top: F64, width: F64, height: F64 }
+
+// `headroom` is how much sky there is above the rim.
+pub fn Frame.around(pitcher: Space, headroom: F64) -> Frame {
+  shape = Pot(pitcher)
+  top = -F64(pitcher.rim) - headroom
+  Frame {
+    left: shape.min_x() - 1.2,
+    top,
+    width: shape.max_x() - shape.min_x() + 2.4,
+    height: pot.ground - top,
+  }
+}
+
+pub fn Frame.view_box(self) -> Text { "{@left} {@top} {@width} {@height}" }
+
+pub data Bird { stance: Stance, feet: Point, tail: Side }
+
+pub fn bird(game: Game) -> Bird {
+  pitcher = game.puzzle.pitcher
+  if game.beak is some(held) {
+    tail = roomier_side(pitcher)
+    return Bird { stance: :hovering, feet: crow.feet_for_beak(beak_over(held), tail), tail }
+  }
+
+  tail = if game.is_won() { side_with_water(game) } else { roomier_side(pitcher) }
+  feet = Point {
+    x: mouth_middle(pitcher) + (F64(opening(pitcher).size) / 2.0 + 0.3) * tail.sign,
+    y: -F64(pitcher.rim),
+  }
+
+  Bird { stance: if game.is_won() { :drinking } else { :perched }, feet, tail }
+}
+
+fn opening(pitcher: Space) -> List<Cell> {
+  pitcher.open.keys().filter(cell => cell.y == pitcher.rim - 1)
+}
+
+fn mouth_middle(pitcher: Space) -> F64 { middle_of(opening(pitcher)) }
+fn middle_of(cells: [Cell]) -> F64 { cells.sum(cell => outline.center(cell).x) / F64(cells.size) }
+
+// She keeps her tail over the body of the pitcher, where the frame has room for it.
+fn roomier_side(pitcher: Space) -> Side {
+  if mouth_middle(pitcher) > middle_of(pitcher.open.keys()) + 0.1 { :left } else { :right }
+}
+
+fn side_with_water(game: Game) -> Side {
+  pitcher = game.puzzle.pitcher
+  pool = game.space.open.keys().filter(cell => cell.y == game.puzzle.mark - 1)
+  if pool.is_empty() { return roomier_side(pitcher) }
+  if middle_of(pool) < mouth_middle(pitcher) { :left } else { :right }
+}
+
+// She holds a stone by its top while it's in the open, and stays over the mouth once it has gone
+// in.
+fn beak_over(held: Carry) -> Point {
+  grip = held.pose.at
+  top = held.cells().filter(cell => cell.x == grip.x).max_by(cell => cell.y) else grip
+  rim = held.space.rim
+  x = if grip.y >= rim - 1 { grip.x } else { held.space.mouth }
+  Point { x: F64(x) + 0.5, y: -F64(max(top.y, rim)) - 0.85 }
+}
+
+// SVG for the thread from her beak to a stone that she has lowered. It's none while she holds the
+// stone itself.
+pub fn thread(held: Carry) -> Text? {
+  if held.cells().any(cell => cell.x == held.pose.at.x and cell.y >= held.space.rim) { return none }
+
+  // The thread goes the way that the smallest stone would, and is then pulled tight.
+  var lead = Carry(:pip, held.space)
+  var points: List<Point> = [beak_over(held)]
+  for move in route.toward(lead, held.pose.at) {
+    _ = lead.move(move)
+    if lead.pose.at.y < held.space.rim { points.push(outline.center(lead.pose.at)) }
+  }
+
+  "M " + pulled_tight(points, held.space).map(point => point.text()).join(" L ")
+}
+
+fn pulled_tight(points: [Point], space: Space) -> List<Point> {
+  var bends: List<Point> = [points[0]]
+  for i in 2..points.size {
+    if not is_in_sight(bends[bends.size - 1], points[i], space) { bends.push(points[i - 1]) }
+  }
+
+  bends + [points[points.size - 1]]
+}
+
+fn is_in_sight(from: Point, to: Point, space: Space) -> Bool {
+  samples = 60
+  for i in 0..=samples {
+    if not space.is_clear(outline.cell_at(from + (to - from) * (F64(i) / F64(samples)))) {
+      return false
+    }
+  }
+
+  true
+}

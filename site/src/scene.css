@@ -1,0 +1,22 @@
+#scene { width: 100%; height: 100%; overflow: visible; }
+
+.landing {
+  fill: #fff6df22;
+  stroke: #fff6df;
+  stroke-width: 0.05;
+  stroke-dasharray: 0.14 0.11;
+}
+
+.thread {
+  fill: none;
+  stroke: #e9c56d;
+  stroke-width: 0.06;
+  stroke-linecap: round;
+  stroke-linejoin: round;
+}
+
+.held { animation: appear 0.2s; }
+
+@keyframes appear {
+  from { opacity: 0; }
+}

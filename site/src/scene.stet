@@ -1,0 +1,34 @@
+// The picture of the game that's being played.
+import ./picture/crow { Crow }
+import ./picture/outline
+import ./picture/pebble { Pebble }
+import ./picture/pitcher { Pitcher }
+import ./picture/stage { Frame }
+import ./rules/game { Game }
+
+const headroom = 5.7
+
+pub view Scene(game: Game, label: Str) {
+  live pitcher = game.puzzle.pitcher
+  live frame = Frame.around(@pitcher, headroom)
+  live bird = stage.bird(game)
+
+  <svg
+    id="scene"
+    viewBox={@frame.view_box()}
+    preserveAspectRatio="xMidYMax meet"
+    role="img"
+    aria-label={label}
+  >
+    <Pitcher game={game} id={0}>
+      if game.landing() is some(landing) {
+        <path class="landing" d={outline.rounded(landing.cells(), depth: 0.1)}/>
+      }
+      if game.beak is some(held) {
+        if stage.thread(held) is some(thread) { <path class="thread" d={thread}/> }
+        <g class="held" key={held.stone}><Pebble stone={held.stone} pose={held.pose}/></g>
+      }
+    </Pitcher>
+    <Crow stance={@bird.stance} feet={@bird.feet} tail={@bird.tail}/>
+  </svg>
+}
