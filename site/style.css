@@ -4,6 +4,7 @@
 
 :root {
   --radius: 12px;
+  --font-size: 15px;
   --font-heading: "Iowan Old Style", "Palatino Linotype", Palatino, Georgia, "Liberation Serif", serif;
   --ink: light-dark(#3a2215, #f6e9d6);
   --soft-ink: light-dark(#66452d, #dcc9bb);
@@ -13,6 +14,8 @@
   /* How long a stone takes to follow a move. */
   --glide: 0.12s;
 }
+
+h2, h3 { font-family: var(--font-heading); }
 
 /* On a wide screen the pitcher stands in the middle, with words to its left and buttons to its right. */
 .game {
@@ -38,11 +41,40 @@
 }
 
 .masthead { grid-area: masthead; padding: 1.5rem 0 0 2rem; }
+.masthead h1 { font-size: 1.15rem; font-style: italic; letter-spacing: 0; color: var(--soft-ink); }
+
+.brief { grid-area: brief; padding: 0.5rem 0 0 2rem; }
+.brief h2 { font-size: clamp(1.6rem, 2.7vw, 2.6rem); line-height: 1.1; }
+.story { margin: 0.6rem 0 1.4rem; max-width: 19rem; font: 1.1rem / 1.4 var(--font-heading); color: var(--soft-ink); }
+
+.gauge { display: grid; gap: 0.35rem; max-width: 17rem; margin: 0; }
+.gauge div { display: flex; align-items: baseline; justify-content: space-between; gap: 0.5rem; border-top: 1px solid color-mix(in oklab, var(--ink), transparent 80%); padding-top: 0.35rem; }
+.gauge dt { color: var(--soft-ink); }
+.gauge dd { margin: 0; font-weight: 600; font-variant-numeric: tabular-nums; white-space: nowrap; }
+
+.panel {
+  grid-area: panel;
+  place-self: end start;
+  z-index: 2;
+  display: grid;
+  gap: 0.8rem;
+  width: min(100% - 1.5rem, 21rem);
+  margin-bottom: 1.5rem;
+  padding: 1rem;
+  border-radius: 18px;
+  background: var(--paper);
+  box-shadow: 0 6px 24px #3b1e0c22;
+}
+
+.news { min-height: 2.7em; margin: 0; font: 1.05rem / 1.35 var(--font-heading); }
+.news.refusal { color: light-dark(#a3250f, #ffb09a); }
+
 .stage { grid-area: stage; z-index: 1; min-height: 0; padding-top: 0.5rem; margin-bottom: -0.5rem; }
 
 .ground {
   grid-area: ground;
-  min-height: 8rem;
+  min-height: 7rem;
+  padding: 1.3rem 0.5rem 0.6rem;
   background: linear-gradient(var(--sand), color-mix(in oklab, var(--sand), #3b1e0c 14%));
 }
 

@@ -1,15 +1,40 @@
+import ./bank { Bank }
+import ./controls { StoneButtons }
 import ./picture/landscape { Landscape }
-import ./rules/game { Game }
-import ./rules/levels
+import ./play
+import ./rules/outlook
 import ./scene { Scene }
+import ./words
 
 view Page() {
-  level = levels.all[0]
-
-  <main class="game">
+  <main class="game" on.keydown={controls.press(event)}>
     <div class="backdrop"><Landscape/></div>
     <header class="masthead"><h1>"The Crow's Pitcher"</h1></header>
-    <div class="stage"><Scene game={Game(level.puzzle)} label={level.name}/></div>
-    <div class="ground"></div>
+    <Brief/>
+    <div class="stage">
+      <Scene game={play.game} label={words.description(play.level.name, play.game)}/>
+    </div>
+    <div class="panel">
+      <p class="news" class.refusal={play.news.is_refusal()} role="status">
+        {play.news.sentence()}
+      </p>
+      <StoneButtons/>
+    </div>
+    <div class="ground"><Bank/></div>
   </main>
+}
+
+view Brief() {
+  <div class="brief">
+    <h2>{play.level.name}</h2>
+    <p class="story">{play.level.story}</p>
+    <dl class="gauge">
+      <div>
+        <dt>"Still to fill"</dt>
+        <dd>{outlook.shortfall(play.game).with_noun("square", "squares")}</dd>
+      </div>
+      <div><dt>"Stones used"</dt><dd>{play.game.seated.size}</dd></div>
+      <div><dt>"Fewest possible"</dt><dd>{play.game.puzzle.plan.size}</dd></div>
+    </dl>
+  </div>
 }

@@ -1,9 +1,106 @@
 import test_tabs { css, open_tab, role }
+import ./player { depth, gauge, keys, news, pick, pose, whereabouts }
 
 with test_tabs
 
+// From the floor up, the first pitcher's rows hold 3, 5, 5, 2, 2 and 4 cells. It has 4 of water.
 test "the page opens on the first pitcher, with the crow on its rim" {
   tab = open_tab("/")
-  expect tab.is_visible(role(:img, "The Milk Jug"))
+  expect tab.is_visible(
+    role(:img, "The Milk Jug holds 0 stones, and its water is 1.2 rows deep of the 4 needed.")
+  )
   expect tab.count(css(".crow.perched")) == 1
+  expect tab.texts(css(".bank button")) == ["boot", "loaf", "twig", "bean", "pip"]
+  expect gauge(tab) == ["11 squares", "0", "3"] and depth(tab) == 1.2
+  expect tab.attribute(css("#scene .mark"), "d") == "M -1 -4 h 16"
+  expect tab.is_disabled("Let go")
+}
+
+test "a stone goes from the bank to the beak to the pitcher, and is drawn in just one" {
+  tab = open_tab("/")
+  expect whereabouts(tab, "loaf") == [1, 0, 0]
+  pick(tab, "loaf")
+  expect whereabouts(tab, "loaf") == [0, 1, 0] and tab.count(css(".crow.hovering")) == 1
+  tab.press("left")
+  tab.click("Let go")
+  expect whereabouts(tab, "loaf") == [0, 0, 1] and pose(tab, "loaf") == (2.0, 0.0, 0.0)
+  expect tab.is_disabled("The loaf, 4 squares")
+  expect news(tab) == "The loaf is right under, and all of it lifts the water."
+  expect gauge(tab) == ["7 squares", "1", "3"] and depth(tab) == 2.0
+}
+
+test "a second stone takes the first one's place in the beak, and a second click puts it back" {
+  tab = open_tab("/")
+  pick(tab, "loaf")
+  keys(tab, "<vvvvvvvv")
+  pick(tab, "twig")
+  expect whereabouts(tab, "loaf") == [1, 0, 0] and whereabouts(tab, "twig") == [0, 1, 0]
+  expect depth(tab) == 1.2
+  pick(tab, "twig")
+  expect whereabouts(tab, "twig") == [1, 0, 0] and news(tab) == "The twig is back on the bank."
+}
+
+test "the water rises round a stone as it's lowered, and only for the part that's under" {
+  tab = open_tab("/")
+  pick(tab, "twig")
+  tab.click("Turn left")
+  keys(tab, "vvvvv")
+  expect pose(tab, "twig") == (3.0, 3.0, -90.0) and depth(tab) == 1.2
+  keys(tab, "v")
+  expect depth(tab) == 1.25
+  keys(tab, "v.")
+  expect depth(tab) == 1.5
+  expect news(tab) == "Only the wet part of the twig lifts the water, so far."
+}
+
+test "a stone that's too wide for the neck is seated on its ledge, and lifts nothing" {
+  tab = open_tab("/")
+  pick(tab, "twig")
+  keys(tab, ".")
+  expect pose(tab, "twig") == (3.0, 5.0, 0.0) and depth(tab) == 1.2
+  expect news(tab) == "The twig is high and dry, and lifts nothing."
+}
+
+test "the crow keeps hold of a stone that would stick out, and says why" {
+  tab = open_tab("/")
+  pick(tab, "boot")
+  expect tab.count(css(".landing")) == 0
+  keys(tab, ".")
+  expect news(tab) == "The boot would stick out. Turn it, or lead it further in."
+  expect whereabouts(tab, "boot") == [0, 1, 0]
+  keys(tab, "z")
+  expect tab.count(css(".landing")) == 1
+}
+
+test "a stone can't be turned in the neck, or pushed into its wall" {
+  tab = open_tab("/")
+  pick(tab, "boot")
+  keys(tab, "zvvvvv")
+  expect tab.count(css(".thread")) == 1
+  keys(tab, "<>>")
+  tab.click("Turn right")
+  expect pose(tab, "boot") == (3.0, 3.0, -90.0)
+  expect news(tab) == "There's no room here to swing the boot round."
+}
+
+test "N goes through the stones that are left, and Escape puts one back" {
+  tab = open_tab("/")
+  player.seat_boot(tab)
+  for stone in ["loaf", "twig", "bean", "pip", "loaf"] {
+    tab.press("n")
+    expect whereabouts(tab, stone) == [0, 1, 0]
+  }
+
+  tab.press("escape")
+  expect whereabouts(tab, "loaf") == [1, 0, 0]
+}
+
+test "the crow drinks once the water is at the line" {
+  tab = open_tab("/")
+  player.seat_boot(tab)
+  player.seat_loaf(tab)
+  expect tab.count(css(".crow.drinking")) == 0
+  player.seat_twig(tab)
+  expect tab.count(css(".crow.drinking")) == 1
+  expect depth(tab) == 4.0 and gauge(tab) == ["0 squares", "3", "3"]
 }

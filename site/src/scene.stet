@@ -6,7 +6,7 @@ import ./picture/pitcher { Pitcher }
 import ./picture/stage { Frame }
 import ./rules/game { Game }
 
-const headroom = 5.7
+const headroom = 5.9
 
 pub view Scene(game: Game, label: Str) {
   live pitcher = game.puzzle.pitcher
@@ -24,11 +24,11 @@ pub view Scene(game: Game, label: Str) {
       if game.landing() is some(landing) {
         <path class="landing" d={outline.rounded(landing.cells(), depth: 0.1)}/>
       }
+      <Crow stance={@bird.stance} feet={@bird.feet} tail={@bird.tail}/>
       if game.beak is some(held) {
         if stage.thread(held) is some(thread) { <path class="thread" d={thread}/> }
         <g class="held" key={held.stone}><Pebble stone={held.stone} pose={held.pose}/></g>
       }
     </Pitcher>
-    <Crow stance={@bird.stance} feet={@bird.feet} tail={@bird.tail}/>
   </svg>
 }

@@ -16,7 +16,7 @@
 .head { transform-origin: -0.5px -2.5px; transition: transform 0.3s; }
 .lower { transform-origin: -1.05px -2.62px; fill: #3a3a46; }
 .eye { transform-origin: -0.72px -2.87px; animation: blink 5s infinite; }
-.spread { display: none; transform-origin: 0.2px -1.75px; }
+.spread { display: none; transform: rotate(20deg) scale(0.9); transform-origin: 0.2px -1.75px; }
 .far { transform: translate(-0.45px, -0.1px) rotate(-10deg); }
 
 /* She pants, and peers down at the water now and then. */
@@ -43,7 +43,7 @@
 }
 
 @keyframes flap {
-  to { transform: rotate(35deg) scaleY(0.15) rotate(-35deg); }
+  to { transform: rotate(50deg) scale(1, 0.3); }
 }
 
 @keyframes drink {

@@ -67,7 +67,7 @@ view SpreadWing() {
   <g class="spread">
     <path
       class="wing"
-      d="M -0.3 -2 C -0.1 -2.9 0.7 -3.6 2.1 -3.85 L 1.85 -3.5 L 2.4 -3.5 L 1.98 -3.15 L 2.42 -3.05 L 1.92 -2.78 L 2.2 -2.58 L 1.7 -2.38 L 1.8 -2.12 C 1.4 -1.7 0.9 -1.45 0.6 -1.4 Z"
+      d="M -0.3 -2 C -0.1 -2.9 0.7 -3.6 2.1 -3.85 L 1.85 -3.5 L 2.4 -3.5 L 1.98 -3.15 L 2.42 -3.05 L 1.92 -2.78 L 2.2 -2.58 L 1.7 -2.38 L 1.8 -2.12 C 1.4 -1.5 -0.3 -1.1 -0.3 -2 Z"
     />
     <path
       class="sheen"

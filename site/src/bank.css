@@ -1,0 +1,34 @@
+.bank {
+  --cell: min(4vh, 22vw / var(--stones));
+  display: flex;
+  flex-wrap: wrap;
+  align-items: stretch;
+  justify-content: center;
+  gap: 0 0.3rem;
+}
+
+button {
+  display: grid;
+  grid-template-rows: 1fr auto;
+  place-items: end center;
+  gap: 0.3rem;
+  width: auto;
+  min-width: 2.75rem;
+  height: auto;
+  padding: 0.4rem 0.55rem 0.2rem;
+  border-radius: var(--radius);
+  color: inherit;
+  background: none;
+  opacity: 1;
+  cursor: grab;
+}
+
+button:disabled { cursor: default; }
+button:disabled span { opacity: 0.45; }
+button[aria-pressed="true"] { background: #fff3; }
+button:enabled:hover svg { translate: 0 -0.12em; }
+
+/* A cell of a stone is one em wide. */
+svg { font-size: var(--cell); overflow: visible; transition: translate 0.15s; }
+span { font: italic 0.9rem var(--font-heading); }
+.dent { fill: #2b1508; opacity: 0.22; }

@@ -1,0 +1,52 @@
+// The buttons and the keys.
+import icons { Icon }
+import widgets/shortcuts { Command }
+import ./play
+import ./rules/carry { Move }
+
+pub type Order = next_stone | move(Move) | let_go | put_back
+
+const with_stone: List<Command<Order>> = [
+  Command { id: :move(:slide(:down)), label: "Lower the stone", keys: "down" },
+  Command { id: :move(:slide(:up)), label: "Lift it", keys: "up" },
+  Command { id: :move(:slide(:left)), label: "Move it left", keys: "left" },
+  Command { id: :move(:slide(:right)), label: "Move it right", keys: "right" },
+  Command { id: :move(:turn(:left)), label: "Turn it left", keys: "z" },
+  Command { id: :move(:turn(:right)), label: "Turn it right", keys: "x" },
+  Command { id: :let_go, label: "Let go", keys: "space" },
+  Command { id: :put_back, label: "Put it back", keys: "escape" },
+]
+
+const at_any_time: List<Command<Order>> = [
+  Command { id: :next_stone, label: "Pick up the next stone", keys: "n" },
+]
+
+var listener = shortcuts.Listener()
+
+// While the beak is empty, Space and the arrows are left to the browser.
+pub fn press(key: KeyEvent) {
+  commands = if play.held is none { at_any_time } else { at_any_time + with_stone }
+  order = @listener.press(key, commands) else return
+  match order {
+    :next_stone => play.pick_up_next()
+    :move(how) => play.move(how)
+    :let_go => play.let_go()
+    :put_back => play.put_back()
+  }
+}
+
+pub view StoneButtons() {
+  live is_empty = play.held is none
+
+  <div class="stone-buttons">
+    <button aria-label="Turn left" disabled={@is_empty} on.click={play.move(:turn(:left))}>
+      <Icon name={icons.rotate_ccw}/><shortcuts.KeyCaps keys="z"/>
+    </button>
+    <button class="primary" aria-label="Let go" disabled={@is_empty} on.click={play.let_go()}>
+      "Let go" <shortcuts.KeyCaps keys="space"/>
+    </button>
+    <button aria-label="Turn right" disabled={@is_empty} on.click={play.move(:turn(:right))}>
+      <Icon name={icons.rotate_cw}/><shortcuts.KeyCaps keys="x"/>
+    </button>
+  </div>
+}

@@ -1,0 +1,65 @@
+// Steps that a player takes, and ways to read the picture back, for the page's tests.
+import test_tabs { BrowserTab, css }
+
+pub fn pick(tab: BrowserTab, stone: Str) { tab.click(css(".bank button", text: stone)) }
+
+// Presses keys, one for each letter: < > ^ v for the arrows, z and x to turn, and . to let go.
+pub fn keys(tab: BrowserTab, letters: Str) {
+  for letter in letters.chars {
+    tab.press(match letter {
+      '<' => "left"
+      '>' => "right"
+      '^' => "up"
+      'v' => "down"
+      '.' => "space"
+      else => "{letter}"
+    })
+  }
+}
+
+// These three, in this order, win the first pitcher.
+pub fn seat_boot(tab: BrowserTab) {
+  pick(tab, "boot")
+  keys(tab, "zvvvvvvvx.")
+}
+
+pub fn seat_loaf(tab: BrowserTab) {
+  pick(tab, "loaf")
+  keys(tab, "<vvvvvvv<.")
+}
+
+pub fn seat_twig(tab: BrowserTab) {
+  pick(tab, "twig")
+  keys(tab, "z.")
+}
+
+pub fn news(tab: BrowserTab) -> Text { tab.texts(css(".news")).join("") }
+pub fn gauge(tab: BrowserTab) -> List<Text> { tab.texts(css(".gauge dd")) }
+
+// The numbers in an element's transform.
+fn transform(tab: BrowserTab, selector: Str) -> List<F64> {
+  style = tab.attribute(css(selector), "style") else panic("it has no transform")
+  inside = (style.cut('(').1 else "").cut(')').0
+  inside
+    .replace("px", "")
+    .replace("deg", "")
+    .split(',')
+    .list()
+    .filter_map(part => part.trim().to_float())
+}
+
+// How many rows deep the water is drawn.
+pub fn depth(tab: BrowserTab) -> F64 { -transform(tab, "#scene .over .tide")[0] }
+
+// The column and the row at which a stone is drawn, and how many degrees clockwise it's turned.
+pub fn pose(tab: BrowserTab, stone: Str) -> (F64, F64, F64) {
+  at = transform(tab, "#scene [data-stone={stone}]")
+  (at[0] - 0.5, -at[1] - 0.5, transform(tab, "#scene [data-stone={stone}] .edge")[0])
+}
+
+// How many times a stone is drawn on the bank, in the beak and in the pitcher.
+pub fn whereabouts(tab: BrowserTab, stone: Str) -> List<Int> {
+  [".bank", "#scene .held", "#scene .seated"].map(
+    place => tab.count(css("{place} [data-stone={stone}]"))
+  )
+}

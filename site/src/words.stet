@@ -1,0 +1,44 @@
+// What the page says about a game.
+import ./rules/game { Game }
+import ./rules/stones { Stone }
+
+pub type News =
+  | fresh_start
+  | picked_up(Stone)
+  | put_back(Stone)
+  | no_room_to_turn(Stone)
+  | would_stick_out(Stone)
+  | sunk(Stone)
+  | half_sunk(Stone)
+  | left_dry(Stone)
+
+// The news of the stone that was seated last.
+pub fn news_of_seating(game: Game) -> News {
+  last = game.seated.last() else return :fresh_start
+  submerged = game.surface().submerged(last.cells())
+  if submerged == 0.0 { return :left_dry(last.stone) }
+  if submerged < F64(last.stone.bulk()) { :half_sunk(last.stone) } else { :sunk(last.stone) }
+}
+
+pub fn News.sentence(self) -> Text {
+  match self {
+    :fresh_start => "Pick a stone from the bank. Raise the water to the gold line."
+    :picked_up(stone) => "Lead the {stone.name} down the neck, turn it to fit, and let go."
+    :put_back(stone) => "The {stone.name} is back on the bank."
+    :no_room_to_turn(stone) => "There's no room here to swing the {stone.name} round."
+    :would_stick_out(stone) => "The {stone.name} would stick out. Turn it, or lead it further in."
+    :sunk(stone) => "The {stone.name} is right under, and all of it lifts the water."
+    :half_sunk(stone) => "Only the wet part of the {stone.name} lifts the water, so far."
+    :left_dry(stone) => "The {stone.name} is high and dry, and lifts nothing."
+  }
+}
+
+pub fn News.is_refusal(self) -> Bool { self is :no_room_to_turn(_) | :would_stick_out(_) }
+
+// The picture in words, for someone who can't see it.
+pub fn description(name: Str, game: Game) -> Text {
+  depth = game.surface().height().to_fixed(1)
+  pitcher = "{name} holds {game.seated.size.with_noun("stone", "stones")}, and its water is {depth} rows deep of the {game.puzzle.mark} needed."
+  held = game.beak else return pitcher
+  "{pitcher} The {held.stone.name} is at column {held.pose.at.x}, row {held.pose.at.y + 1}."
+}
