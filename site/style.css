@@ -81,3 +81,29 @@ h2, h3 { font-family: var(--font-heading); }
 @media (prefers-reduced-motion: reduce) {
   * { animation: none !important; transition: none !important; }
 }
+
+/* On a phone or a tall window, everything is in one column, with the buttons under the thumbs. */
+@media (max-width: 56rem) and (min-height: 30.01rem) {
+  .game {
+    grid-template:
+      "masthead tools" auto
+      "brief brief" auto
+      "stage stage" minmax(0, 1fr)
+      "ground ground" auto
+      "panel panel" auto
+      / minmax(0, 1fr) auto;
+  }
+
+  .backdrop { grid-area: 1 / 1 / 4 / -1; padding-top: 38dvh; }
+  .masthead { align-self: center; padding: 0.4rem 0 0 1rem; }
+  .masthead h1 { font-size: 1rem; }
+  .brief { padding: 0 1rem; }
+  .brief h2 { font-size: 1.4rem; }
+  .story { display: none; }
+  .gauge { display: flex; justify-content: space-between; max-width: 30rem; margin-top: 0.2rem; font-size: 0.85rem; }
+  .gauge div { display: block; border: 0; padding: 0; }
+  .stage { padding-top: 0; }
+  .ground { min-height: 0; padding: 0.9rem 0.2rem 0.3rem; }
+  .panel { width: 100%; margin: 0; padding: 0.6rem 0.8rem 0.7rem; gap: 0.4rem; border-radius: 0; }
+  .news { font-size: 1rem; line-height: 1.25; min-height: 2.5em; }
+}

@@ -21,6 +21,7 @@ button {
   background: none;
   opacity: 1;
   cursor: grab;
+  touch-action: none;
 }
 
 button:disabled { cursor: default; }
@@ -29,6 +30,13 @@ button[aria-pressed="true"] { background: #fff3; }
 button:enabled:hover svg { translate: 0 -0.12em; }
 
 /* A cell of a stone is one em wide. */
-svg { font-size: var(--cell); overflow: visible; transition: translate 0.15s; }
+svg { font-size: var(--cell); overflow: visible; transition: translate 0.15s; pointer-events: none; }
 span { font: italic 0.9rem var(--font-heading); }
 .dent { fill: #2b1508; opacity: 0.22; }
+
+/* The stones may take two rows here. */
+@media (max-width: 56rem) and (min-height: 30.01rem) {
+  .bank { --cell: min(2.6vh, 36vw / var(--stones)); gap: 0; }
+  button { padding: 0.35rem 0.4rem; grid-template-rows: 1fr; min-height: 2.75rem; place-items: center; }
+  span { display: none; }
+}

@@ -2,6 +2,7 @@
 import ./picture/outline
 import ./picture/pebble { Pebble }
 import ./play
+import ./pointing
 import ./rules/grid { Cell }
 import ./rules/stones { Pose, Stone }
 
@@ -27,7 +28,14 @@ view Place(stone: Stone) {
     aria-label="The {stone.name}, {stone.bulk().with_noun("square", "squares")}"
     aria-pressed={@is_held}
     disabled={play.game.is_won() or not (@is_here or @is_held)}
-    on.click={if @is_held { play.put_back() } else { play.pick_up(stone) }}
+    on.pointerdown={pointing.press_on_bank(event)}
+    on.pointermove={pointing.drag_from_bank(event, stone)}
+    on.pointerup={pointing.cancel(event)}
+    on.pointercancel={pointing.cancel(event)}
+    on.click={
+      if pointing.was_dragged and event.click_count > 0 { return }
+      if @is_held { play.put_back() } else { play.pick_up(stone) }
+    }
   >
     <Lying stone={stone} is_here={@is_here}/>
     <span>{stone.name}</span>

@@ -1,8 +1,10 @@
 // The game on the screen, and all that the player can do to it.
 import ./rules/carry { Move }
 import ./rules/game { Game }
+import ./rules/grid { Cell }
 import ./rules/levels { Level }
 import ./rules/outlook { Verdict }
+import ./rules/route
 import ./rules/stones { Stone }
 import ./words { News }
 
@@ -13,9 +15,14 @@ pub var news = News.fresh_start
 // This takes a search, so it's only worked out when the seated stones change.
 pub var verdict = Verdict.thirsty
 
+// The cell that a pointer is pulling the stone toward, and the slides that it has yet to make.
+var pull: Cell? = none
+var path: List<Move> = []
+
 pub live held: Stone? = @game.beak?.stone
 
 pub fn start(level: Level) {
+  drop_lead()
   @level = level
   @game = Game(level.puzzle)
   @verdict = :thirsty
@@ -25,6 +32,7 @@ pub fn start(level: Level) {
 // Any stone that's already in the beak goes back on the bank.
 pub fn pick_up(stone: Stone) {
   if not @game.bank.has(stone) { return }
+  drop_lead()
   @game.put_back()
   if @game.pick_up(stone) { @news = :picked_up(stone) }
 }
@@ -40,21 +48,28 @@ pub fn pick_up_next() {
 
 pub fn put_back() {
   stone = @held else return
+  drop_lead()
   @game.put_back()
   @news = :put_back(stone)
 }
 
 pub fn move(how: Move) {
   stone = @held else return
+  catch_up()
   if @game.move(how) {
     @news = :picked_up(stone)
   } else if how is :turn(_) {
     @news = :no_room_to_turn(stone)
   }
+
+  // A turn in the middle of a drag may have opened the way.
+  find_path()
 }
 
 pub fn let_go() {
   stone = @held else return
+  catch_up()
+  drop_lead()
   if not @game.let_go() {
     @news = :would_stick_out(stone)
     return
@@ -62,4 +77,40 @@ pub fn let_go() {
 
   @verdict = outlook.verdict(@game)
   @news = words.news_of_seating(@game)
+}
+
+// Sends the stone as near to a cell as it can slide.
+pub fn lead(to: Cell) {
+  stone = @held else return
+  if @pull == to { return }
+  @pull = to
+  @news = :picked_up(stone)
+  find_path()
+}
+
+// The stone goes on to the end of its path, but a later turn won't send it any further.
+pub fn stop_pulling() { @pull = none }
+
+fn find_path() {
+  if @game.beak is some(stone) and @pull is some(target) { @path = route.toward(stone, target) }
+}
+
+task follow_path {
+  run while not @path.is_empty()
+
+  while not @path.is_empty() {
+    _ = @game.move(@path.remove(0))
+    await sleep(35ms)
+  }
+}
+
+// A quick player turns a stone or lets it go while it's still on its way. They mean to do that
+// where they sent it.
+fn catch_up() {
+  for step in replace(edit @path, []) { _ = @game.move(step) }
+}
+
+fn drop_lead() {
+  @pull = none
+  @path = []
 }

@@ -1,7 +1,8 @@
 // Steps that a player takes, and ways to read the picture back, for the page's tests.
 import test_tabs { BrowserTab, css }
 
-pub fn pick(tab: BrowserTab, stone: Str) { tab.click(css(".bank button", text: stone)) }
+pub fn button_for(stone: Str) -> Text { css(".bank [aria-label^=\"The {stone},\"]") }
+pub fn pick(tab: BrowserTab, stone: Str) { tab.click(button_for(stone)) }
 
 // Presses keys, one for each letter: < > ^ v for the arrows, z and x to turn, and . to let go.
 pub fn keys(tab: BrowserTab, letters: Str) {

@@ -1,4 +1,6 @@
-#scene { width: 100%; height: 100%; overflow: visible; }
+#scene { width: 100%; height: 100%; overflow: visible; user-select: none; }
+.leading { cursor: grab; touch-action: none; }
+.leading:active { cursor: grabbing; }
 
 .landing {
   fill: #fff6df22;

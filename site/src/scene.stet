@@ -4,13 +4,13 @@ import ./picture/outline
 import ./picture/pebble { Pebble }
 import ./picture/pitcher { Pitcher }
 import ./picture/stage { Frame }
+import ./play
+import ./pointing
 import ./rules/game { Game }
-
-const headroom = 5.9
 
 pub view Scene(game: Game, label: Str) {
   live pitcher = game.puzzle.pitcher
-  live frame = Frame.around(@pitcher, headroom)
+  live frame = Frame.for_play(@pitcher)
   live bird = stage.bird(game)
 
   <svg
@@ -19,6 +19,16 @@ pub view Scene(game: Game, label: Str) {
     preserveAspectRatio="xMidYMax meet"
     role="img"
     aria-label={label}
+    class.leading={game.beak is not none}
+    on.pointerdown={pointing.press(event)}
+    on.pointermove={pointing.drag(event)}
+    on.pointerup={pointing.lift(event)}
+    on.pointercancel={pointing.cancel(event)}
+    on.contextmenu={
+      if game.beak is none { return }
+      event.prevent_default()
+      if event.button == 2 { play.move(:turn(:right)) }
+    }
   >
     <Pitcher game={game} id={0}>
       if game.landing() is some(landing) {

@@ -23,7 +23,8 @@ pub fn news_of_seating(game: Game) -> News {
 pub fn News.sentence(self) -> Text {
   match self {
     :fresh_start => "Pick a stone from the bank. Raise the water to the gold line."
-    :picked_up(stone) => "Lead the {stone.name} down the neck, turn it to fit, and let go."
+    :picked_up(stone) =>
+      "Drag the {stone.name} down the neck, tap it to turn it, and let go when it's in place."
     :put_back(stone) => "The {stone.name} is back on the bank."
     :no_room_to_turn(stone) => "There's no room here to swing the {stone.name} round."
     :would_stick_out(stone) => "The {stone.name} would stick out. Turn it, or lead it further in."

@@ -23,6 +23,19 @@ pub fn Frame.around(pitcher: Space, headroom: F64) -> Frame {
   }
 }
 
+// This leaves room for the crow to hover with a stone.
+pub fn Frame.for_play(pitcher: Space) -> Frame { Frame.around(pitcher, 5.9) }
+
+// The point that's drawn at a place in a box. The frame is as large as fits, and stands in the
+// middle of the box's bottom edge.
+pub fn Frame.point_at(self, x: F64, y: F64, box_width: F64, box_height: F64) -> Point {
+  scale = min(box_width / @width, box_height / @height)
+  Point {
+    x: @left + @width / 2.0 + (x - box_width / 2.0) / scale,
+    y: @top + @height + (y - box_height) / scale,
+  }
+}
+
 pub fn Frame.view_box(self) -> Text { "{@left} {@top} {@width} {@height}" }
 
 pub data Bird { stance: Stance, feet: Point, tail: Side }
