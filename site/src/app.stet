@@ -2,6 +2,7 @@ import ./bank { Bank }
 import ./controls { StoneButtons }
 import ./picture/landscape { Landscape }
 import ./play
+import ./report { Report }
 import ./rules/outlook
 import ./scene { Scene }
 import ./words
@@ -14,13 +15,8 @@ view Page() {
     <div class="stage">
       <Scene game={play.game} label={words.description(play.level.name, play.game)}/>
     </div>
-    <div class="panel">
-      <p class="news" class.refusal={play.news.is_refusal()} role="status">
-        {play.news.sentence()}
-      </p>
-      <StoneButtons/>
-    </div>
     <div class="ground"><Bank/></div>
+    <Panel/>
   </main>
 }
 
@@ -36,5 +32,20 @@ view Brief() {
       <div><dt>"Stones used"</dt><dd>{play.game.seated.size}</dd></div>
       <div><dt>"Fewest possible"</dt><dd>{play.game.puzzle.plan.size}</dd></div>
     </dl>
+  </div>
+}
+
+view Panel() {
+  <div class="panel">
+    if play.is_over {
+      <Report>
+        <button on.click={play.start_over()}>"Start over"</button>
+      </Report>
+    } else {
+      <p class="news" class.refusal={play.news.is_refusal()} role="status">
+        {play.news.sentence()}
+      </p>
+      <StoneButtons/>
+    }
   </div>
 }

@@ -44,8 +44,8 @@ test "the water rises round a stone as it's lowered, and only for the part that'
   tab = open_tab("/")
   pick(tab, "twig")
   tab.click("Turn left")
-  keys(tab, "vvvvv")
-  expect pose(tab, "twig") == (3.0, 3.0, -90.0) and depth(tab) == 1.2
+  keys(tab, "<vvvvv")
+  expect pose(tab, "twig") == (2.0, 3.0, -90.0) and depth(tab) == 1.2
   keys(tab, "v")
   expect depth(tab) == 1.25
   keys(tab, "v.")
@@ -53,12 +53,12 @@ test "the water rises round a stone as it's lowered, and only for the part that'
   expect news(tab) == "Only the wet part of the twig lifts the water, so far."
 }
 
-test "a stone that's too wide for the neck is seated on its ledge, and lifts nothing" {
+test "a stone that's seated on the neck's ledge lifts nothing" {
   tab = open_tab("/")
-  pick(tab, "twig")
-  keys(tab, ".")
-  expect pose(tab, "twig") == (3.0, 5.0, 0.0) and depth(tab) == 1.2
-  expect news(tab) == "The twig is high and dry, and lifts nothing."
+  pick(tab, "pip")
+  keys(tab, ">.")
+  expect pose(tab, "pip") == (4.0, 5.0, 0.0) and depth(tab) == 1.2
+  expect news(tab) == "The pip is high and dry, and lifts nothing."
 }
 
 test "the crow keeps hold of a stone that would stick out, and says why" {

@@ -27,7 +27,7 @@ view Place(stone: Stone) {
     class="plain"
     aria-label="The {stone.name}, {stone.bulk().with_noun("square", "squares")}"
     aria-pressed={@is_held}
-    disabled={play.game.is_won() or not (@is_here or @is_held)}
+    disabled={play.is_over or not (@is_here or @is_held)}
     on.pointerdown={pointing.press_on_bank(event)}
     on.pointermove={pointing.drag_from_bank(event, stone)}
     on.pointerup={pointing.cancel(event)}

@@ -19,6 +19,7 @@ pub var verdict = Verdict.thirsty
 var pull: Cell? = none
 var path: List<Move> = []
 
+pub live is_over = @verdict != :thirsty
 pub live held: Stone? = @game.beak?.stone
 
 pub fn start(level: Level) {
@@ -29,9 +30,11 @@ pub fn start(level: Level) {
   @news = :fresh_start
 }
 
+pub fn start_over() { start(copy @level) }
+
 // Any stone that's already in the beak goes back on the bank.
 pub fn pick_up(stone: Stone) {
-  if not @game.bank.has(stone) { return }
+  if @is_over or not @game.bank.has(stone) { return }
   drop_lead()
   @game.put_back()
   if @game.pick_up(stone) { @news = :picked_up(stone) }

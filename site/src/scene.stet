@@ -4,6 +4,7 @@ import ./picture/outline
 import ./picture/pebble { Pebble }
 import ./picture/pitcher { Pitcher }
 import ./picture/stage { Frame }
+import ./picture/waste { Waste }
 import ./play
 import ./pointing
 import ./rules/game { Game }
@@ -31,6 +32,7 @@ pub view Scene(game: Game, label: Str) {
     }
   >
     <Pitcher game={game} id={0}>
+      <Waste game={game} is_finished={play.is_over}/>
       if game.landing() is some(landing) {
         <path class="landing" d={outline.rounded(landing.cells(), depth: 0.1)}/>
       }

@@ -1,5 +1,6 @@
 // What the page says about a game.
 import ./rules/game { Game }
+import ./rules/outlook { Verdict }
 import ./rules/stones { Stone }
 
 pub type News =
@@ -35,6 +36,25 @@ pub fn News.sentence(self) -> Text {
 }
 
 pub fn News.is_refusal(self) -> Bool { self is :no_room_to_turn(_) | :would_stick_out(_) }
+
+pub fn moral(verdict: Verdict, game: Game) -> Text {
+  extra = game.seated.size - game.puzzle.plan.size
+  match verdict {
+    :drinking if extra <= 0 =>
+      "Little by little does the trick, and no crow could do it with fewer stones."
+    :drinking => "Little by little does the trick. It can be done with {extra.with_noun("stone", "stones")} fewer."
+    :too_little_stone => "There isn't enough stone left on the bank to lift the water to the line."
+    :no_way_in => "The stones that are left can't get to enough of the room under the line."
+    :thirsty => ""
+  }
+}
+
+// An amount of stone or of room, to a tenth of a square.
+pub fn squares(amount: F64) -> Text {
+  tenths = amount.to_fixed(1)
+  figure = tenths.strip_suffix(".0") else tenths
+  if figure == "1" { "1 square" } else { "{figure} squares" }
+}
 
 // The picture in words, for someone who can't see it.
 pub fn description(name: Str, game: Game) -> Text {

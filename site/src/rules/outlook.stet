@@ -76,6 +76,19 @@ fn take_pocket(edit cells: Set<Cell>, start: Cell) -> List<Cell> {
   pocket
 }
 
+// `dry_stone` is how many cells of the seated stones are above the surface.
+pub data Waste { dry_stone: F64, hollows: Size, hollow_cells: Int }
+
+pub fn waste(game: Game) -> Waste {
+  pockets = hollows(game.space, game.puzzle.mark)
+  stone = game.seated.flat_map(seated => seated.cells())
+  Waste {
+    dry_stone: F64(stone.size) - game.surface().submerged(stone),
+    hollows: pockets.size,
+    hollow_cells: pockets.sum(pocket => pocket.size),
+  }
+}
+
 pub type Feathers = Int where 1 <= it <= 3
 
 // A win with as few stones as the plan has earns three feathers, and one stone more earns two.

@@ -1,0 +1,53 @@
+// What became of the stones and the hollows, once a game is won or can't be.
+import icons { Icon }
+import ./play
+import ./rules/game { Game }
+import ./rules/outlook
+import ./words
+
+// The children are the buttons for what to do next.
+pub view Report(children: view()) {
+  live game = play.game
+  live is_won = play.verdict == :drinking
+
+  <section class="report" aria-label="The finished pitcher">
+    <div class="verdict" role="status">
+      <h3>
+        if @is_won { "She drinks!" } else { "Still thirsty" }
+      </h3>
+      if @is_won {
+        <Feathers count={outlook.feathers(@game.seated.size, @game.puzzle.plan.size)}/>
+      }
+      <p>{words.moral(play.verdict, @game)}</p>
+    </div>
+    <Tally game={@game}/>
+    <div class="next">children()</div>
+  </section>
+}
+
+view Tally(game: Game) {
+  live waste = outlook.waste(game)
+
+  <dl class="tally">
+    <div>
+      <dt><i class="key stone"></i>"Stones used"</dt>
+      <dd>"{game.seated.size} of {game.puzzle.stones.size}"</dd>
+    </div>
+    <div>
+      <dt><i class="key dry"></i>"Left above the water"</dt>
+      <dd>{words.squares(@waste.dry_stone)}</dd>
+    </div>
+    <div>
+      <dt><i class="key hollow"></i>{@waste.hollows.with_noun("hollow", "hollows")} " shut in"</dt>
+      <dd>{words.squares(F64(@waste.hollow_cells))}</dd>
+    </div>
+  </dl>
+}
+
+pub view Feathers(count: Int) {
+  <span class="feathers" role="img" aria-label="{count} of 3 feathers">
+    for i in 0..3 {
+      <span class.earned={i < count}><Icon name={icons.feather}/></span>
+    }
+  </span>
+}
