@@ -15,6 +15,8 @@
   --glide: 0.12s;
 }
 
+button:not(.primary, .ghost, .plain) { background-color: color-mix(in oklab, var(--sand), transparent 75%); }
+
 h2, h3 { font-family: var(--font-heading); }
 
 /* On a wide screen the pitcher stands in the middle, with words to its left and buttons to its right. */
@@ -33,15 +35,19 @@ h2, h3 { font-family: var(--font-heading); }
 
 .backdrop {
   grid-area: 1 / 1 / 3 / -1;
+  --sun: 33% 19%;
   min-height: 0;
   padding-top: 22dvh;
   background:
-    radial-gradient(circle at 33% 19%, light-dark(#fffdf2, #f7ecd0) 0 4.5vmin, light-dark(#fffdf288, #f7ecd030) 4.7vmin, transparent 20vmin),
+    radial-gradient(circle at var(--sun), light-dark(#fffdf2, #f7ecd0) 0 4.5vmin, light-dark(#fffdf288, #f7ecd030) 4.7vmin, transparent 20vmin),
     linear-gradient(light-dark(#bfdfe2, #24264a), light-dark(#fbefd0, #86607c) 48%, light-dark(#fbe0b0, #d99175) 75%);
 }
 
 .masthead { grid-area: masthead; padding: 1.5rem 0 0 2rem; }
 .masthead h1 { font-size: 1.15rem; font-style: italic; letter-spacing: 0; color: var(--soft-ink); }
+
+.tools { grid-area: tools; z-index: 2; display: flex; justify-content: end; gap: 0.4rem; padding: 1.2rem 1.5rem 0 0; }
+.game .tools > button { background: var(--paper); }
 
 .brief { grid-area: brief; padding: 0.5rem 0 0 2rem; }
 .brief h2 { font-size: clamp(1.6rem, 2.7vw, 2.6rem); line-height: 1.1; }
@@ -94,9 +100,10 @@ h2, h3 { font-family: var(--font-heading); }
       / minmax(0, 1fr) auto;
   }
 
-  .backdrop { grid-area: 1 / 1 / 4 / -1; padding-top: 38dvh; }
+  .backdrop { grid-area: 1 / 1 / 4 / -1; padding-top: 38dvh; --sun: 16% 34%; }
   .masthead { align-self: center; padding: 0.4rem 0 0 1rem; }
   .masthead h1 { font-size: 1rem; }
+  .tools { padding: 0.4rem 0.6rem 0 0; }
   .brief { padding: 0 1rem; }
   .brief h2 { font-size: 1.4rem; }
   .story { display: none; }

@@ -1,5 +1,8 @@
+import icons { Icon }
+import widgets/tooltips { Tooltips }
 import ./bank { Bank }
-import ./controls { StoneButtons }
+import ./controls { GameButtons, StoneButtons }
+import ./help { Help }
 import ./picture/landscape { Landscape }
 import ./play
 import ./report { Report }
@@ -11,6 +14,7 @@ view Page() {
   <main class="game" on.keydown={controls.press(event)}>
     <div class="backdrop"><Landscape/></div>
     <header class="masthead"><h1>"The Crow's Pitcher"</h1></header>
+    <Tools/>
     <Brief/>
     <div class="stage">
       <Scene game={play.game} label={words.description(play.level.name, play.game)}/>
@@ -18,6 +22,23 @@ view Page() {
     <div class="ground"><Bank/></div>
     <Panel/>
   </main>
+}
+
+view Tools() {
+  var shows_help = false
+
+  <nav class="tools">
+    <button
+      class="icon"
+      aria-label="How to play"
+      data-tip="How to play"
+      on.click={@shows_help = true}
+    >
+      <Icon name={icons.circle_question_mark}/>
+    </button>
+    <Tooltips/>
+  </nav>
+  if @shows_help { <Help on.close={@shows_help = false}/> }
 }
 
 view Brief() {
@@ -40,12 +61,16 @@ view Panel() {
     if play.is_over {
       <Report>
         <button on.click={play.start_over()}>"Start over"</button>
+        if play.verdict != :drinking {
+          <button class="primary" on.click={play.undo_seat()}>"Undo"</button>
+        }
       </Report>
     } else {
       <p class="news" class.refusal={play.news.is_refusal()} role="status">
         {play.news.sentence()}
       </p>
       <StoneButtons/>
+      <GameButtons/>
     }
   </div>
 }

@@ -69,7 +69,7 @@ test "the crow keeps hold of a stone that would stick out, and says why" {
   expect news(tab) == "The boot would stick out. Turn it, or lead it further in."
   expect whereabouts(tab, "boot") == [0, 1, 0]
   keys(tab, "z")
-  expect tab.count(css(".landing")) == 1
+  expect player.extent(tab, ".landing") == (2, 0, 2, 3)
 }
 
 test "a stone can't be turned in the neck, or pushed into its wall" {
@@ -103,4 +103,53 @@ test "the crow drinks once the water is at the line" {
   player.seat_twig(tab)
   expect tab.count(css(".crow.drinking")) == 1
   expect depth(tab) == 4.0 and gauge(tab) == ["0 squares", "3", "3"]
+}
+
+test "Undo takes back one stone at a time, along with any that's in the beak" {
+  tab = open_tab("/")
+  expect tab.is_disabled("Undo")
+  player.seat_boot(tab)
+  player.seat_loaf(tab)
+  pick(tab, "pip")
+  tab.click("Undo")
+  expect whereabouts(tab, "loaf") == [1, 0, 0] and whereabouts(tab, "pip") == [1, 0, 0]
+  expect whereabouts(tab, "boot") == [0, 0, 1] and gauge(tab) == ["7 squares", "1", "3"]
+  keys(tab, "uu")
+  expect whereabouts(tab, "boot") == [1, 0, 0] and depth(tab) == 1.2
+}
+
+test "Undo brings a hopeless game back, and a refused stone isn't a step to undo" {
+  tab = open_tab("/")
+  player.seat_boot(tab)
+  pick(tab, "twig")
+  keys(tab, "<<<.>>>.")
+  expect tab.is_visible("Still thirsty")
+  tab.click("Undo")
+  expect not tab.is_visible("Still thirsty") and gauge(tab) == ["7 squares", "1", "3"]
+  tab.click("Undo")
+  expect gauge(tab) == ["11 squares", "0", "3"]
+}
+
+test "a hint outlines the next seat until a stone goes in, or says how far to undo" {
+  tab = open_tab("/")
+  player.seat_boot(tab)
+  tab.click("Hint")
+  expect news(tab) == "The crow has her eye on the loaf, for the place that glows."
+  expect player.extent(tab, ".hint") == (1, 1, 2, 2)
+  pick(tab, "pip")
+  keys(tab, ".")
+  expect tab.count(css(".hint")) == 0
+  tab.press("h")
+  expect news(tab) == "Your way may yet work. To follow hers, undo 1 stone."
+}
+
+test "the keys leave the stone alone while the help is open" {
+  tab = open_tab("/")
+  pick(tab, "pip")
+  tab.click("How to play")
+  expect tab.is_visible("Pick up the next stone")
+  keys(tab, "vn")
+  tab.press("escape")
+  expect not tab.is_visible("Pick up the next stone")
+  expect pose(tab, "pip") == (3.0, 8.0, 0.0)
 }

@@ -4,7 +4,7 @@ import widgets/shortcuts { Command }
 import ./play
 import ./rules/carry { Move }
 
-pub type Order = next_stone | move(Move) | let_go | put_back
+pub type Order = next_stone | move(Move) | let_go | put_back | undo | hint
 
 const with_stone: List<Command<Order>> = [
   Command { id: :move(:slide(:down)), label: "Lower the stone", keys: "down" },
@@ -19,19 +19,25 @@ const with_stone: List<Command<Order>> = [
 
 const at_any_time: List<Command<Order>> = [
   Command { id: :next_stone, label: "Pick up the next stone", keys: "n" },
+  Command { id: :undo, label: "Undo", keys: "u" },
+  Command { id: :hint, label: "Hint", keys: "h" },
 ]
+
+pub const all: List<Command<Order>> = at_any_time + with_stone
 
 var listener = shortcuts.Listener()
 
 // While the beak is empty, Space and the arrows are left to the browser.
 pub fn press(key: KeyEvent) {
-  commands = if play.held is none { at_any_time } else { at_any_time + with_stone }
+  commands = if play.held is none { at_any_time } else { all }
   order = @listener.press(key, commands) else return
   match order {
     :next_stone => play.pick_up_next()
     :move(how) => play.move(how)
     :let_go => play.let_go()
     :put_back => play.put_back()
+    :undo => play.undo_seat()
+    :hint => play.give_hint()
   }
 }
 
@@ -47,6 +53,22 @@ pub view StoneButtons() {
     </button>
     <button aria-label="Turn right" disabled={@is_empty} on.click={play.move(:turn(:right))}>
       <Icon name={icons.rotate_cw}/><shortcuts.KeyCaps keys="x"/>
+    </button>
+  </div>
+}
+
+pub view GameButtons() {
+  live is_fresh = play.game.seated.is_empty()
+
+  <div class="game-buttons">
+    <button class="ghost small" disabled={@is_fresh} on.click={play.undo_seat()}>
+      <Icon name={icons.undo_2}/>"Undo"
+    </button>
+    <button class="ghost small" on.click={play.give_hint()}>
+      <Icon name={icons.lightbulb}/>"Hint"
+    </button>
+    <button class="ghost small" disabled={@is_fresh} on.click={play.start_over()}>
+      <Icon name={icons.refresh_cw}/>"Start over"
     </button>
   </div>
 }

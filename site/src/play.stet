@@ -1,9 +1,12 @@
 // The game on the screen, and all that the player can do to it.
+import extra/undo
+import ./rules/advice
 import ./rules/carry { Move }
 import ./rules/game { Game }
 import ./rules/grid { Cell }
 import ./rules/levels { Level }
 import ./rules/outlook { Verdict }
+import ./rules/puzzle { Seat }
 import ./rules/route
 import ./rules/stones { Stone }
 import ./words { News }
@@ -15,6 +18,12 @@ pub var news = News.fresh_start
 // This takes a search, so it's only worked out when the seated stones change.
 pub var verdict = Verdict.thirsty
 
+// The seat that a hint has pointed out.
+pub var hinted: Seat? = none
+
+// The game as it was before each stone went in.
+var history = undo.History<Game>.new()
+
 // The cell that a pointer is pulling the stone toward, and the slides that it has yet to make.
 var pull: Cell? = none
 var path: List<Move> = []
@@ -23,11 +32,18 @@ pub live is_over = @verdict != :thirsty
 pub live held: Stone? = @game.beak?.stone
 
 pub fn start(level: Level) {
-  drop_lead()
   @level = level
   @game = Game(level.puzzle)
-  @verdict = :thirsty
-  @news = :fresh_start
+  @history.clear()
+  take_stock(:fresh_start)
+}
+
+// Brings everything else up to date, after the seated stones have changed.
+fn take_stock(news: News) {
+  drop_lead()
+  @verdict = outlook.verdict(@game)
+  @hinted = none
+  @news = news
 }
 
 pub fn start_over() { start(copy @level) }
@@ -72,14 +88,29 @@ pub fn move(how: Move) {
 pub fn let_go() {
   stone = @held else return
   catch_up()
-  drop_lead()
+  var before = copy @game
   if not @game.let_go() {
     @news = :would_stick_out(stone)
     return
   }
 
-  @verdict = outlook.verdict(@game)
-  @news = words.news_of_seating(@game)
+  before.put_back()
+  @history.record(before)
+  take_stock(words.news_of_seating(@game))
+}
+
+// A seated stone never moves, so this winds the whole game back to before it was picked up.
+pub fn undo_seat() {
+  stone = @game.seated.last()?.stone else return
+  @history.undo(edit @game)
+  take_stock(:put_back(stone))
+}
+
+pub fn give_hint() {
+  if @is_over { return }
+  given = advice.advice(@game) else return
+  @news = :advised(given)
+  if given is :seat(seat) { @hinted = seat }
 }
 
 // Sends the stone as near to a cell as it can slide.

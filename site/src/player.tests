@@ -64,3 +64,12 @@ pub fn whereabouts(tab: BrowserTab, stone: Str) -> List<Int> {
     place => tab.count(css("{place} [data-stone={stone}]"))
   )
 }
+
+// The column and row of the bottom left cell that an outline spans, and its width and its height.
+pub fn extent(tab: BrowserTab, selector: Str) -> (Int, Int, Int, Int) {
+  path = tab.attribute(css("#scene {selector}"), "d") else panic("it isn't a path")
+  numbers = path.split(' ').list().filter_map(word => word.to_float()?.round().to_int())
+  xs = List.filled_by(numbers.size / 2, i => numbers[2 * i]).sorted()
+  ys = List.filled_by(numbers.size / 2, i => -numbers[2 * i + 1]).sorted()
+  (xs[0], ys[0], xs[xs.size - 1] - xs[0], ys[ys.size - 1] - ys[0])
+}

@@ -22,7 +22,7 @@ test "a win with the fewest stones earns three feathers, and shows its hollow" {
     "1 hollow shut in",
     "3 squares",
   ]
-  expect tab.count(css("#scene .hollow")) == 1
+  expect player.extent(tab, ".hollow") == (4, 1, 2, 2)
 }
 
 test "a win with a stone more earns two feathers" {

@@ -9,6 +9,13 @@
   stroke-dasharray: 0.14 0.11;
 }
 
+.hint {
+  fill: #ffd75e55;
+  stroke: #ffd75e;
+  stroke-width: 0.07;
+  animation: glow 0.9s ease-in-out infinite alternate;
+}
+
 .thread {
   fill: none;
   stroke: #e9c56d;
@@ -18,6 +25,10 @@
 }
 
 .held { animation: appear 0.2s; }
+
+@keyframes glow {
+  to { opacity: 0.5; }
+}
 
 @keyframes appear {
   from { opacity: 0; }

@@ -33,6 +33,9 @@ pub view Scene(game: Game, label: Str) {
   >
     <Pitcher game={game} id={0}>
       <Waste game={game} is_finished={play.is_over}/>
+      if play.hinted is some(seat) {
+        <path class="hint" d={outline.rounded(seat.cells(), depth: 0.06)}/>
+      }
       if game.landing() is some(landing) {
         <path class="landing" d={outline.rounded(landing.cells(), depth: 0.1)}/>
       }

@@ -1,4 +1,5 @@
 // What the page says about a game.
+import ./rules/advice { Advice }
 import ./rules/game { Game }
 import ./rules/outlook { Verdict }
 import ./rules/stones { Stone }
@@ -12,6 +13,7 @@ pub type News =
   | sunk(Stone)
   | half_sunk(Stone)
   | left_dry(Stone)
+  | advised(Advice)
 
 // The news of the stone that was seated last.
 pub fn news_of_seating(game: Game) -> News {
@@ -32,6 +34,10 @@ pub fn News.sentence(self) -> Text {
     :sunk(stone) => "The {stone.name} is right under, and all of it lifts the water."
     :half_sunk(stone) => "Only the wet part of the {stone.name} lifts the water, so far."
     :left_dry(stone) => "The {stone.name} is high and dry, and lifts nothing."
+    :advised(:seat(seat)) =>
+      "The crow has her eye on the {seat.stone.name}, for the place that glows."
+    :advised(:undo(stones)) =>
+      "Your way may yet work. To follow hers, undo {stones.with_noun("stone", "stones")}."
   }
 }
 

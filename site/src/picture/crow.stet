@@ -20,7 +20,7 @@ pub view Crow(stance: Stance, feet: Point, tail: Side) {
   >
     <path
       class="legs"
-      d="M 0.05 -0.95 L 0.12 -0.5 L -0.08 0 m -0.26 0 h 0.46 M 0.45 -0.95 L 0.5 -0.5 L 0.3 0 m -0.22 0 h 0.44"
+      d="M 0.05 -0.95 L 0.12 -0.5 L -0.08 0 m -0.26 0 h 0.46 M 0.15 -1 L 0.48 -0.5 L 0.3 0 m -0.22 0 h 0.44"
     />
     <g class="body">
       <g class="far"><SpreadWing/></g>

@@ -1,7 +1,7 @@
 // One try at a puzzle: where each stone is, and what the crow may do next.
 import ./carry { Carry, Move }
 import ./grid { Cell }
-import ./puzzle { Puzzle }
+import ./puzzle { Puzzle, Seat }
 import ./space { Space }
 import ./stones { Stone }
 import ./water { Surface }
@@ -107,6 +107,8 @@ pub fn Game.let_go(edit self) -> Bool {
 spec fn is_pitcher_unchanged(game: Game, before: Game) -> Bool {
   identical(game.puzzle, before.puzzle) and identical(game.seated, before.seated)
 }
+
+pub fn Game.seats(self) -> List<Seat> { @seated.map(it => Seat { stone: it.stone, pose: it.pose }) }
 
 // The room that's left for the water. A stone takes up room while it's still in the beak, too.
 pub fn Game.room(self) -> Space {
