@@ -8,6 +8,7 @@ import ./play
 import ./report { Report }
 import ./rules/outlook
 import ./scene { Scene }
+import ./shelf { Shelf }
 import ./words
 
 view Page() {
@@ -17,7 +18,11 @@ view Page() {
     <Tools/>
     <Brief/>
     <div class="stage">
-      <Scene game={play.game} label={words.description(play.level.name, play.game)}/>
+      <Scene
+        key={play.level.number}
+        game={play.game}
+        label={words.description(play.level.name, play.game)}
+      />
     </div>
     <div class="ground"><Bank/></div>
     <Panel/>
@@ -25,9 +30,11 @@ view Page() {
 }
 
 view Tools() {
+  var shows_shelf = false
   var shows_help = false
 
   <nav class="tools">
+    <button on.click={@shows_shelf = true}><Icon name={icons.amphora}/>"Pitchers"</button>
     <button
       class="icon"
       aria-label="How to play"
@@ -38,6 +45,7 @@ view Tools() {
     </button>
     <Tooltips/>
   </nav>
+  if @shows_shelf { <Shelf on.close={@shows_shelf = false}/> }
   if @shows_help { <Help on.close={@shows_help = false}/> }
 }
 
@@ -61,7 +69,11 @@ view Panel() {
     if play.is_over {
       <Report>
         <button on.click={play.start_over()}>"Start over"</button>
-        if play.verdict != :drinking {
+        if play.verdict == :drinking {
+          <button class="primary" on.click={play.open(play.level.number + 1)}>
+            "Next pitcher"
+          </button>
+        } else {
           <button class="primary" on.click={play.undo_seat()}>"Undo"</button>
         }
       </Report>

@@ -1,4 +1,6 @@
 // The game on the screen, and all that the player can do to it.
+import router
+import storage
 import extra/undo
 import ./rules/advice
 import ./rules/carry { Move }
@@ -6,10 +8,14 @@ import ./rules/game { Game }
 import ./rules/grid { Cell }
 import ./rules/levels { Level }
 import ./rules/outlook { Verdict }
+import ./rules/progress { Progress }
 import ./rules/puzzle { Seat }
 import ./rules/route
 import ./rules/stones { Stone }
 import ./words { News }
+
+live saved = storage.slot("progress", Progress {})
+pub live progress = @saved.value
 
 pub var level: Level = levels.all[0]
 pub var game = Game(levels.all[0].puzzle)
@@ -31,11 +37,37 @@ var path: List<Move> = []
 pub live is_over = @verdict != :thirsty
 pub live held: Stone? = @game.beak?.stone
 
-pub fn start(level: Level) {
+// The address may name a pitcher. The last game is taken up again, unless it names another.
+task resume {
+  latest = copy @progress.latest
+  number = router.query("pitcher")?.to_int() else latest.pitcher
+  start(
+    levels.on_shelf(number) else levels.all[0],
+    if number == latest.pitcher { latest.seats } else { [] },
+  )
+}
+
+pub fn open(number: Int) {
+  start(levels.on_shelf(number) else levels.all[0], [])
+  save()
+}
+
+fn save() {
+  (number, played) = (@level.number, copy @game)
+  @saved.change(it => it.record(number, played))
+}
+
+fn start(level: Level, seats: [Seat]) {
+  router.replace("?pitcher={level.number}")
   @level = level
   @game = Game(level.puzzle)
   @history.clear()
-  take_stock(:fresh_start)
+  for seat in seats {
+    next = route.seated(@game, seat) else break
+    @history.record(replace(edit @game, next))
+  }
+
+  take_stock(words.news_of_seating(@game))
 }
 
 // Brings everything else up to date, after the seated stones have changed.
@@ -46,7 +78,10 @@ fn take_stock(news: News) {
   @news = news
 }
 
-pub fn start_over() { start(copy @level) }
+pub fn start_over() {
+  start(copy @level, [])
+  save()
+}
 
 // Any stone that's already in the beak goes back on the bank.
 pub fn pick_up(stone: Stone) {
@@ -97,6 +132,7 @@ pub fn let_go() {
   before.put_back()
   @history.record(before)
   take_stock(words.news_of_seating(@game))
+  save()
 }
 
 // A seated stone never moves, so this winds the whole game back to before it was picked up.
@@ -104,6 +140,7 @@ pub fn undo_seat() {
   stone = @game.seated.last()?.stone else return
   @history.undo(edit @game)
   take_stock(:put_back(stone))
+  save()
 }
 
 pub fn give_hint() {

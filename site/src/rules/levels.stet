@@ -1,18 +1,29 @@
 // The pitchers on the shelf, from the easiest to the hardest. `puzzle.drawn` says how to read them.
 import ./puzzle { Puzzle }
 
-pub data Level { name: Text, story: Text, puzzle: Puzzle }
+pub data Level { number: Int, name: Text, story: Text, puzzle: Puzzle }
 
-fn level(name: Str, story: Str, drawing: Str, order: Str = "", spares: Str = "") -> Level {
+fn level(
+  number: Int,
+  name: Str,
+  story: Str,
+  drawing: Str,
+  order: Str = "",
+  spares: Str = "",
+) -> Level {
   Level {
+    number,
     name,
     story,
     puzzle: puzzle.drawn(drawing, order, spares) else panic("a pitcher is misdrawn"),
   }
 }
 
+pub fn on_shelf(number: Int) -> Level? { all.first_where(level => level.number == number) }
+
 pub const all: List<Level> = [
   level(
+    1,
     "The Milk Jug",
     "A plain jug, a hot day, and a little water at the very bottom.",
     """
@@ -27,6 +38,7 @@ pub const all: List<Level> = [
     spares: "bi",
   ),
   level(
+    2,
     "The Oil Flask",
     "Stand a stone on end for the neck, and lay it down again in the belly.",
     """
@@ -42,6 +54,7 @@ pub const all: List<Level> = [
     spares: "bi",
   ),
   level(
+    3,
     "The Leaning Ewer",
     "It slumped in the kiln. Fill the far side while the way is still open.",
     """
@@ -58,6 +71,7 @@ pub const all: List<Level> = [
     spares: "eb",
   ),
   level(
+    4,
     "The Amphora",
     "One careless stone in the middle shuts off both of its side chambers.",
     """
@@ -75,6 +89,7 @@ pub const all: List<Level> = [
     spares: "eb",
   ),
   level(
+    5,
     "The Gourd",
     "It has two bellies and a tight waist, and a stone can stick in the waist.",
     """
@@ -92,6 +107,7 @@ pub const all: List<Level> = [
     spares: "tb",
   ),
   level(
+    6,
     "The Saddle Pot",
     "A hump parts its floor in two. Each side needs stones that suit it.",
     """
@@ -108,6 +124,7 @@ pub const all: List<Level> = [
     spares: "eb",
   ),
   level(
+    7,
     "The Goose Neck",
     "Its neck bends twice, and a stone may have to turn at each bend.",
     """
@@ -126,6 +143,7 @@ pub const all: List<Level> = [
     spares: "eb",
   ),
   level(
+    8,
     "The Ring Flask",
     "There are two ways round the hole, and the left one is narrow.",
     """
@@ -143,6 +161,7 @@ pub const all: List<Level> = [
     spares: "tb",
   ),
   level(
+    9,
     "The Staircase",
     "Every step of its neck is a ledge for a stone to catch on.",
     """
@@ -161,6 +180,7 @@ pub const all: List<Level> = [
     spares: "eb",
   ),
   level(
+    10,
     "The Beehive",
     "It has chambers to the left and the right, one above the other.",
     """
@@ -178,6 +198,7 @@ pub const all: List<Level> = [
     spares: "tb",
   ),
   level(
+    11,
     "The Slipper",
     "The toe is a long way from the heel, and its ceiling is low.",
     """
@@ -195,6 +216,7 @@ pub const all: List<Level> = [
     spares: "eb",
   ),
   level(
+    12,
     "The Potter's Folly",
     "Nobody ordered this one. It has a cellar, a pillar and a porch.",
     """

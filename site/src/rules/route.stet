@@ -60,6 +60,7 @@ pub fn toward(stone: Carry, target: Cell) -> List<Move> {
 // The game after a stone is carried from the bank to a seat, or none if it can't get there and
 // stay.
 pub fn seated(game: Game, seat: Seat) -> Game? {
+  if not game.space.open.has(seat.pose.at) { return none }
   var next = copy game
   next.put_back()
   if not next.pick_up(seat.stone) { return none }

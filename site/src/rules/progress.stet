@@ -1,0 +1,32 @@
+// What's kept between visits. Only seats are saved, and they're played again by the rules when
+// they're read, so nothing in storage can put a stone where it couldn't go.
+import json { Json }
+import ./game { Game }
+import ./levels
+import ./puzzle { Seat }
+import ./route
+
+// `pitcher` counts from 1, as it does on the page.
+pub data Attempt { pitcher: Int = 1, seats: List<Seat> = [] }
+
+// `wins` has the best win at each pitcher on the shelf.
+pub data Progress { latest: Attempt = Attempt {}, wins: List<Attempt> = [] }
+pub Progress is Json
+
+// The finished pitcher of the best win, if there has been one.
+pub fn Progress.best(self, pitcher: Int) -> Game? {
+  claim if result is some(game) { game.is_won() }
+
+  win = try @wins.first_where(attempt => attempt.pitcher == pitcher)
+  level = try levels.on_shelf(pitcher)
+  game = try route.all_seated(Game(level.puzzle), win.seats)
+  if game.is_won() { game } else { none }
+}
+
+pub fn Progress.record(edit self, pitcher: Int, game: Game) {
+  @latest = Attempt { pitcher, seats: game.seats() }
+  if not game.is_won() or levels.on_shelf(pitcher) is none { return }
+  if @best(pitcher) is some(best) and best.seated.size < game.seated.size { return }
+  @wins.retain(win => win.pitcher != pitcher)
+  @wins.push(@latest)
+}

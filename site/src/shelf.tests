@@ -1,0 +1,90 @@
+import test_tabs { BrowserTab, css, open_blank_tab, open_tab }
+import ./player { gauge, keys, pick, whereabouts }
+
+with test_tabs
+
+fn name(tab: BrowserTab) -> Text { tab.texts(css(".brief h2")).join("") }
+
+fn win_first(tab: BrowserTab) {
+  player.seat_boot(tab)
+  player.seat_loaf(tab)
+  player.seat_twig(tab)
+}
+
+test "a win leads on to the next pitcher, and stands on the shelf after a reload" {
+  tab = open_tab("/")
+  win_first(tab)
+  tab.click("Next pitcher")
+  expect name(tab) == "The Oil Flask" and gauge(tab) == ["16 squares", "0", "4"]
+  tab.reload()
+  tab.click("Pitchers")
+  expect tab.is_visible("The Milk Jug, 3 of 3 feathers")
+    and tab.is_visible("The Oil Flask, 0 of 3 feathers")
+  expect tab.count(css(".choice")) == 12 and tab.count(css(".choice .pebble")) == 3
+}
+
+test "another pitcher starts afresh, with nothing to undo, but the same one carries on" {
+  tab = open_tab("/")
+  player.seat_boot(tab)
+  pick(tab, "pip")
+  tab.click("Pitchers")
+  tab.click("The Milk Jug, 0 of 3 feathers")
+  expect whereabouts(tab, "boot") == [0, 0, 1]
+
+  tab.click("Pitchers")
+  tab.click("The Amphora, 0 of 3 feathers")
+  keys(tab, "u")
+  expect name(tab) == "The Amphora" and tab.address() == "/?pitcher=4"
+  expect gauge(tab) == ["25 squares", "0", "6"] and tab.count(css("#scene .pebble")) == 0
+}
+
+test "a game is taken up again after a reload, and can still be undone" {
+  tab = open_tab("/")
+  player.seat_boot(tab)
+  player.seat_loaf(tab)
+  pick(tab, "pip")
+  tab.reload()
+  expect gauge(tab) == ["3 squares", "2", "3"] and whereabouts(tab, "pip") == [1, 0, 0]
+  tab.click("Undo")
+  tab.reload()
+  expect gauge(tab) == ["7 squares", "1", "3"]
+}
+
+test "a link opens its own pitcher, and a bad one opens the first" {
+  tab = open_tab("/")
+  player.seat_boot(tab)
+  tab.visit("/?pitcher=3")
+  expect name(tab) == "The Leaning Ewer" and gauge(tab)[1] == "0"
+  tab.visit("/?pitcher={each("0", "-4", "jug")}")
+  expect name(tab) == "The Milk Jug"
+}
+
+test "a win in one tab isn't lost when another tab saves" {
+  first = open_tab("/")
+  second = open_tab("/?pitcher=2")
+  win_first(first)
+  pick(second, "pip")
+  keys(second, ".")
+  second.click("Pitchers")
+  expect second.is_visible("The Milk Jug, 3 of 3 feathers") and name(second) == "The Oil Flask"
+}
+
+test "a saved stone that couldn't have got to its seat is left on the bank" {
+  tab = open_tab("/")
+  floating = `{"stone":"pip","pose":{"at":{"x":3,"y":2}}}`
+  tab.store(
+    :local,
+    "progress",
+    each("rubbish", `{"latest":{"pitcher":1,"seats":[` + floating + "]}}"),
+  )
+  tab.reload()
+  expect whereabouts(tab, "pip") == [1, 0, 0]
+}
+
+test "the game goes on when nothing can be saved" {
+  tab = open_blank_tab()
+  tab.set_storage_full(true)
+  tab.visit("/")
+  win_first(tab)
+  expect tab.is_visible("She drinks!")
+}
