@@ -41,14 +41,11 @@ pub live held: Stone? = @game.beak?.stone
 task resume {
   latest = copy @progress.latest
   number = router.query("pitcher")?.to_int() else latest.pitcher
-  start(
-    levels.on_shelf(number) else levels.all[0],
-    if number == latest.pitcher { latest.seats } else { [] },
-  )
+  start(levels.numbered(number), if number == latest.pitcher { latest.seats } else { [] })
 }
 
 pub fn open(number: Int) {
-  start(levels.on_shelf(number) else levels.all[0], [])
+  start(levels.numbered(number), [])
   save()
 }
 

@@ -1,5 +1,7 @@
 .shelf { width: min(62rem, 100vw - 1rem); max-width: none; }
 header { display: flex; align-items: center; justify-content: space-between; }
+footer { display: flex; flex-wrap: wrap; align-items: center; justify-content: center; gap: 0.5rem 1rem; }
+footer p { margin: 0; font: italic 1rem var(--font-heading); }
 h2 { font-size: 1.6rem; }
 
 .pitchers {

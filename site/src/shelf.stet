@@ -24,6 +24,12 @@ pub view Shelf(on.close) {
         <Choice level={level} on.choose={choose(level.number)}/>
       }
     </div>
+    <footer>
+      <p>"When these are done, the potter has thousands more."</p>
+      <button on.click={choose(levels.all.size + 1 + Random.below(9000))}>
+        "Throw a new pitcher"
+      </button>
+    </footer>
   </dialog.Dialog>
 }
 

@@ -88,3 +88,14 @@ test "the game goes on when nothing can be saved" {
   win_first(tab)
   expect tab.is_visible("She drinks!")
 }
+
+test "the wheel throws a pitcher that its link brings back" {
+  tab = open_tab("/")
+  tab.click("Pitchers")
+  tab.click("Throw a new pitcher")
+  expect name(tab).starts_with("Pitcher No. ")
+
+  friend = open_tab(tab.address(), browser: "phone")
+  expect name(friend) == name(tab) and gauge(friend) == gauge(tab)
+  expect friend.attribute(css("#scene .inside"), "d") == tab.attribute(css("#scene .inside"), "d")
+}

@@ -1,4 +1,5 @@
 // The pitchers on the shelf, from the easiest to the hardest. `puzzle.drawn` says how to read them.
+import ./potter
 import ./puzzle { Puzzle }
 
 pub data Level { number: Int, name: Text, story: Text, puzzle: Puzzle }
@@ -16,6 +17,17 @@ fn level(
     name,
     story,
     puzzle: puzzle.drawn(drawing, order, spares) else panic("a pitcher is misdrawn"),
+  }
+}
+
+// The numbers after the shelf's are pitchers from the potter's wheel.
+pub fn numbered(number: Int) -> Level {
+  if number <= all.size { return on_shelf(number) else all[0] }
+  Level {
+    number,
+    name: "Pitcher No. {number}",
+    story: "It's fresh from the potter's wheel. The link to this page gives a friend the same one.",
+    puzzle: potter.throw(number),
   }
 }
 
