@@ -24,6 +24,7 @@ view Place(stone: Stone) {
   live is_held = play.held == stone
 
   <button
+    id="bank-{stone.name}"
     class="plain"
     aria-label="The {stone.name}, {stone.bulk().with_noun("square", "squares")}"
     aria-pressed={@is_held}

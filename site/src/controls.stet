@@ -32,13 +32,19 @@ pub fn press(key: KeyEvent) {
   commands = if play.held is none { at_any_time } else { all }
   order = @listener.press(key, commands) else return
   match order {
-    :next_stone => play.pick_up_next()
+    :next_stone => pick_up_next()
     :move(how) => play.move(how)
     :let_go => play.let_go()
     :put_back => play.put_back()
     :undo => play.undo_seat()
     :hint => play.give_hint()
   }
+}
+
+// The focus follows the stone, so that a second Space doesn't press whatever was clicked before.
+fn pick_up_next() {
+  play.pick_up_next()
+  if play.held is some(stone) { Window.focus("bank-{stone.name}") }
 }
 
 pub view StoneButtons() {

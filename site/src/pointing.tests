@@ -101,3 +101,25 @@ test "a touch that's canceled leaves the stone in the beak, and no longer pulls 
   // It was lying on the ledge, so it has turned about its right end.
   expect pose(tab, "twig") == (4.0, 6.0, 90.0) and whereabouts(tab, "twig") == [0, 1, 0]
 }
+
+test "a drag from the bank that ends with Space doesn't leave the pointer pulling" {
+  tab = open_tab("/")
+  tab.hover(button_for("bean"))
+  tab.pointer_down()
+  point(tab, 2, 0)
+  tab.press("space")
+  tab.pointer_up()
+  tab.press("n")
+  point(tab, 1, 7)
+  wait(1s)
+  expect pose(tab, "bean") == (2.0, 0.0, 0.0) and pose(tab, "boot") == (3.0, 8.0, 0.0)
+}
+
+test "Space pressed twice doesn't press the button that was last clicked" {
+  tab = open_tab("/")
+  player.seat_boot(tab)
+  player.seat_loaf(tab)
+  tab.click("Undo")
+  player.keys(tab, "nnnn..")
+  expect whereabouts(tab, "pip") == [0, 0, 1]
+}
