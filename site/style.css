@@ -9,7 +9,8 @@
   --ink: light-dark(#3a2215, #f6e9d6);
   --soft-ink: light-dark(#66452d, #dcc9bb);
   --paper: light-dark(#fffaeee6, #241f33e6);
-  --sand: light-dark(#c99a5b, #57455a);
+  --sand: light-dark(#c99a5b, #8a7190);
+  --earth: light-dark(#8f6038, #4d3c52);
 
   /* How long a stone takes to follow a move. */
   --glide: 0.12s;
@@ -17,6 +18,7 @@
 
 button:not(.primary, .ghost, .plain) { background-color: color-mix(in oklab, var(--sand), transparent 75%); }
 
+dialog { background: light-dark(#fffaee, #2a2439); }
 h2, h3 { font-family: var(--font-heading); }
 
 /* On a wide screen the pitcher stands in the middle, with words to its left and buttons to its right. */
@@ -40,13 +42,13 @@ h2, h3 { font-family: var(--font-heading); }
   padding-top: 22dvh;
   background:
     radial-gradient(circle at var(--sun), light-dark(#fffdf2, #f7ecd0) 0 4.5vmin, light-dark(#fffdf288, #f7ecd030) 4.7vmin, transparent 20vmin),
-    linear-gradient(light-dark(#bfdfe2, #24264a), light-dark(#fbefd0, #86607c) 48%, light-dark(#fbe0b0, #d99175) 75%);
+    linear-gradient(light-dark(#bfdfe2, #383a6b), light-dark(#fbefd0, #86607c) 48%, light-dark(#fbe0b0, #d99175) 75%);
 }
 
 .masthead { grid-area: masthead; padding: 1.5rem 0 0 2rem; }
 .masthead h1 { font-size: 1.15rem; font-style: italic; letter-spacing: 0; color: var(--soft-ink); }
 
-.tools { grid-area: tools; z-index: 2; display: flex; justify-content: end; gap: 0.4rem; padding: 1.2rem 1.5rem 0 0; }
+.tools { grid-area: tools; z-index: 2; display: flex; align-items: start; justify-content: end; gap: 0.4rem; padding: 1.2rem 1.5rem 0 0; }
 .game .tools > button { background: var(--paper); }
 
 .brief { grid-area: brief; padding: 0.5rem 0 0 2rem; }
@@ -75,13 +77,14 @@ h2, h3 { font-family: var(--font-heading); }
 .news { min-height: 2.7em; margin: 0; font: 1.05rem / 1.35 var(--font-heading); }
 .news.refusal { color: light-dark(#a3250f, #ffb09a); }
 
-.stage { grid-area: stage; z-index: 1; min-height: 0; padding-top: 0.5rem; margin-bottom: -0.5rem; }
+.stage { grid-area: stage; z-index: 1; min-height: 0; padding-top: 3.5dvh; margin-bottom: -0.7rem; }
 
 .ground {
   grid-area: ground;
   min-height: 7rem;
   padding: 1.3rem 0.5rem 0.6rem;
-  background: linear-gradient(var(--sand), color-mix(in oklab, var(--sand), #3b1e0c 14%));
+  background: linear-gradient(var(--earth), color-mix(in oklab, var(--earth), #2b1508 25%));
+  border-top: 0.3rem solid color-mix(in oklab, var(--earth), var(--sand) 55%);
 }
 
 @media (prefers-reduced-motion: reduce) {
@@ -109,8 +112,27 @@ h2, h3 { font-family: var(--font-heading); }
   .story { display: none; }
   .gauge { display: flex; justify-content: space-between; max-width: 30rem; margin-top: 0.2rem; font-size: 0.85rem; }
   .gauge div { display: block; border: 0; padding: 0; }
-  .stage { padding-top: 0; }
+  .stage { margin-top: -2rem; padding-top: 0; }
   .ground { min-height: 0; padding: 0.9rem 0.2rem 0.3rem; }
   .panel { width: 100%; margin: 0; padding: 0.6rem 0.8rem 0.7rem; gap: 0.4rem; border-radius: 0; }
   .news { font-size: 1rem; line-height: 1.25; min-height: 2.5em; }
+}
+
+/* A phone on its side has no height to spare, so the bank moves beside the pitcher. */
+@media (max-height: 30rem) {
+  .game {
+    grid-template:
+      "brief stage tools" auto
+      "ground stage panel" minmax(0, 1fr)
+      / minmax(0, 1fr) minmax(0, 1.1fr) minmax(16rem, 1fr);
+    min-height: 20rem;
+  }
+
+  .masthead, .story, .gauge div:nth-child(2) { display: none; }
+  .brief { padding: 0.5rem 0 0.4rem 0.8rem; }
+  .brief h2 { margin-bottom: 0.3rem; font-size: 1.2rem; }
+  .tools { padding: 0.4rem 0.6rem 0 0; }
+  .stage { margin: 0; padding: 0 0 0.4rem; }
+  .ground { align-self: end; min-height: 0; padding: 0.3rem; border-top-right-radius: 18px; }
+  .panel { width: calc(100% - 0.5rem); margin-bottom: 0.4rem; padding: 0.6rem; gap: 0.4rem; }
 }

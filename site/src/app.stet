@@ -66,21 +66,18 @@ view Brief() {
 
 view Panel() {
   <div class="panel">
+    // This stays in the page when the game ends, so that a screen reader goes on announcing it.
+    <p
+      class="news"
+      class.refusal={play.news.is_refusal()}
+      class.sr-only={play.is_over}
+      role="status"
+    >
+      if play.is_over { {words.moral(play.verdict, play.game)} } else { {play.news.sentence()} }
+    </p>
     if play.is_over {
-      <Report>
-        <button on.click={play.start_over()}>"Start over"</button>
-        if play.verdict == :drinking {
-          <button class="primary" on.click={play.open(play.level.number + 1)}>
-            "Next pitcher"
-          </button>
-        } else {
-          <button class="primary" on.click={play.undo_seat()}>"Undo"</button>
-        }
-      </Report>
+      <Report/>
     } else {
-      <p class="news" class.refusal={play.news.is_refusal()} role="status">
-        {play.news.sentence()}
-      </p>
       <StoneButtons/>
       <GameButtons/>
     }

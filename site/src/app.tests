@@ -153,3 +153,21 @@ test "the keys leave the stone alone while the help is open" {
   expect not tab.is_visible("Pick up the next stone")
   expect pose(tab, "pip") == (3.0, 8.0, 0.0)
 }
+
+test "everything fits on the screen, with the biggest pitcher" {
+  set_time_limit(120s)
+  tab = open_tab("/?pitcher=12")
+  (width, height) = each((360, 640), (390, 800), (820, 1100), (844, 390), (1280, 720))
+  tab.resize(width, height)
+  for box in tab.bounding_boxes(css("button, #scene .clay")) {
+    expect box.x >= 0.0 and box.x + box.width <= F64(width)
+    expect box.y >= 0.0 and box.y + box.height <= F64(height)
+  }
+
+  expect not tab.bounding_box(css(".panel")).overlaps(tab.bounding_box(css("#scene .clay")))
+}
+
+test "clicking and typing at random never breaks the page" {
+  set_time_limit(120s)
+  open_tab("/").run_random_steps(80)
+}

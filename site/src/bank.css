@@ -17,26 +17,28 @@ button {
   height: auto;
   padding: 0.4rem 0.55rem 0.2rem;
   border-radius: var(--radius);
-  color: inherit;
+  color: #fff3df;
   background: none;
   opacity: 1;
   cursor: grab;
   touch-action: none;
 }
 
+button:focus-visible { outline-color: #fff3df; }
 button:disabled { cursor: default; }
 button:disabled span { opacity: 0.45; }
-button[aria-pressed="true"] { background: #fff3; }
+button[aria-pressed="true"] { background: #ffffff26; }
+.hinted { box-shadow: inset 0 0 0 2px #ffd75e; }
 button:enabled:hover svg { translate: 0 -0.12em; }
 
 /* A cell of a stone is one em wide. */
 svg { font-size: var(--cell); overflow: visible; transition: translate 0.15s; pointer-events: none; }
 span { font: italic 0.9rem var(--font-heading); }
-.dent { fill: #2b1508; opacity: 0.22; }
+.dent { fill: #2b1508; opacity: 0.3; }
 
-/* The stones may take two rows here. */
-@media (max-width: 56rem) and (min-height: 30.01rem) {
-  .bank { --cell: min(2.6vh, 36vw / var(--stones)); gap: 0; }
+/* On a small screen, the stones may take several rows. */
+@media (max-width: 56rem), (max-height: 30rem) {
+  .bank { --cell: min(2.8vmax, 42vmin / var(--stones)); gap: 0; }
   button { padding: 0.35rem 0.4rem; grid-template-rows: 1fr; min-height: 2.75rem; place-items: center; }
   span { display: none; }
 }

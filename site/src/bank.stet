@@ -26,6 +26,7 @@ view Place(stone: Stone) {
   <button
     id="bank-{stone.name}"
     class="plain"
+    class.hinted={play.hinted?.stone == stone}
     aria-label="The {stone.name}, {stone.bulk().with_noun("square", "squares")}"
     aria-pressed={@is_held}
     disabled={play.is_over or not (@is_here or @is_held)}

@@ -27,6 +27,9 @@ pub var verdict = Verdict.thirsty
 // The seat that a hint has pointed out.
 pub var hinted: Seat? = none
 
+// How far the last stone sank. It's none unless that stone has just been let go.
+pub var fall: Int? = none
+
 // The game as it was before each stone went in.
 var history = undo.History<Game>.new()
 
@@ -72,6 +75,7 @@ fn take_stock(news: News) {
   drop_lead()
   @verdict = outlook.verdict(@game)
   @hinted = none
+  @fall = none
   @news = news
 }
 
@@ -126,9 +130,11 @@ pub fn let_go() {
     return
   }
 
+  rows = (before.beak?.pose.at.y else 0) - (before.landing()?.pose.at.y else 0)
   before.put_back()
   @history.record(before)
   take_stock(words.news_of_seating(@game))
+  @fall = rows
   save()
 }
 

@@ -49,13 +49,13 @@ pub fn press_on_bank(event: PointerEvent) {
   @was_dragged = false
 }
 
-// A drag that starts on the bank picks its stone up, and leads it once the pointer is off the
-// ground.
+// A drag that starts on the bank picks its stone up, and leads it once the pointer has left the
+// bank.
 pub fn drag_from_bank(event: PointerEvent, stone: Stone) {
   if @pointers.move(event) is none { return }
   if not @was_dragged { play.pick_up(stone) }
   @was_dragged = true
-  if cell_under(event) is some(cell) and cell.y >= 0 { play.lead(cell) }
+  if cell_under(event) is some(cell) and cell.x >= 0 and cell.y >= 0 { play.lead(cell) }
 }
 
 // A tap on the stone turns it, and a tap anywhere else leads it there.

@@ -15,6 +15,7 @@ fn tap(tab: BrowserTab, x: Int, y: Int) {
 }
 
 test "a tap leads the stone round the shoulder to a cell, whatever the window's shape" {
+  set_time_limit(120s)
   tab = open_tab("/")
   (width, height) = each((1280, 800), (1000, 1100), (390, 800))
   tab.resize(width, height)

@@ -22,13 +22,13 @@
 .hollow { background: repeating-linear-gradient(-45deg, #0f6f96 0 3px, #ffe9a8 3px 4.5px); }
 
 .next { display: flex; gap: 0.5rem; }
-.next :global(button) { flex: auto; min-height: 2.75rem; }
+.next button { flex: auto; min-height: 2.75rem; }
 
 @keyframes rise {
   from { opacity: 0; translate: 0 0.5rem; }
 }
 
-@media (max-width: 56rem) {
+@media (max-width: 56rem), (max-height: 30rem) {
   .report { gap: 0.4rem; }
   .verdict h3 { font-size: 1.3rem; }
   .tally { gap: 0; }

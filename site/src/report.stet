@@ -5,13 +5,12 @@ import ./rules/game { Game }
 import ./rules/outlook
 import ./words
 
-// The children are the buttons for what to do next.
-pub view Report(children: view()) {
+pub view Report() {
   live game = play.game
   live is_won = play.verdict == :drinking
 
   <section class="report" aria-label="The finished pitcher">
-    <div class="verdict" role="status">
+    <div class="verdict">
       <h3>
         if @is_won { "She drinks!" } else { "Still thirsty" }
       </h3>
@@ -21,7 +20,14 @@ pub view Report(children: view()) {
       <p>{words.moral(play.verdict, @game)}</p>
     </div>
     <Tally game={@game}/>
-    <div class="next">children()</div>
+    <div class="next">
+      <button on.click={play.start_over()}>"Start over"</button>
+      if @is_won {
+        <button class="primary" on.click={play.open(play.level.number + 1)}>"Next pitcher"</button>
+      } else {
+        <button class="primary" on.click={play.undo_seat()}>"Undo"</button>
+      }
+    </div>
   </section>
 }
 

@@ -1,4 +1,5 @@
 // The picture of the game that's being played.
+import ./picture/bubbles { Bubbles }
 import ./picture/crow { Crow }
 import ./picture/outline
 import ./picture/pebble { Pebble }
@@ -31,7 +32,8 @@ pub view Scene(game: Game, label: Str) {
       if event.button == 2 { play.move(:turn(:right)) }
     }
   >
-    <Pitcher game={game} id={0}>
+    <Pitcher game={game} id={0} fall={play.fall else 0}>
+      if play.fall is not none { <Bubbles key={game.seated.size} game={game}/> }
       <Waste game={game} is_finished={play.is_over}/>
       if play.hinted is some(seat) {
         <path class="hint" d={outline.rounded(seat.cells(), depth: 0.06)}/>

@@ -12,11 +12,12 @@ h2 { font-size: 1.6rem; }
 
 .choice {
   display: grid;
-  grid-template-rows: auto 1fr auto;
+  grid-template: auto 1fr auto / 100%;
   justify-items: center;
   gap: 0.3rem;
   height: auto;
   padding: 0.6rem 0;
+  border: 0;
   border-radius: var(--radius);
   text-align: center;
   white-space: normal;
@@ -27,4 +28,4 @@ h2 { font-size: 1.6rem; }
 /* The borders of a row join up into the plank that it stands on. */
 .choice > svg { width: 100%; height: clamp(5rem, 10vw, 7.5rem); overflow: visible; border-bottom: 0.45rem solid #8a5a33; }
 .choice :global(.surface) { animation: none; }
-.name { font: 1rem / 1.15 var(--font-heading); }
+.name { padding-inline: 0.3rem; font: 1rem / 1.15 var(--font-heading); }

@@ -1,4 +1,11 @@
-.crow { transition: transform 0.4s ease-in-out; pointer-events: none; }
+.crow {
+  transition: transform 0.4s ease-in-out;
+  pointer-events: none;
+
+  /* A pale edge keeps her clear of a night sky, and of the dark inside the pitcher. */
+  filter: drop-shadow(0 0 0.035px #e9dcff);
+}
+
 .hovering { transition: transform var(--glide) ease-out; }
 
 .plumage, .tail { fill: #1b1b27; }

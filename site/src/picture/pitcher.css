@@ -13,8 +13,10 @@
 .inside { fill: #35201b; stroke: #f0bd8a; stroke-width: 0.2; paint-order: stroke; }
 .dots { fill: #f0bd8a; opacity: 0.2; }
 
+.falling { animation: fall calc(0.16s + var(--fall) * 0.035s) cubic-bezier(0.5, 0, 0.9, 0.7); }
+
 .over { pointer-events: none; }
-.tide { transition: transform 0.5s cubic-bezier(0.3, 1.25, 0.6, 1); }
+.tide { transition: transform 0.6s cubic-bezier(0.6, 0, 0.4, 1.3); }
 .deep { fill: #0f6f96; opacity: 0.9; }
 .water { fill: #2fb6dd; opacity: 0.28; }
 
@@ -29,6 +31,10 @@
   stroke: #ffd75e;
   stroke-width: 0.08;
   stroke-dasharray: 0.2 0.13;
+}
+
+@keyframes fall {
+  from { transform: translateY(calc(var(--fall) * -1px)); }
 }
 
 @keyframes lap {

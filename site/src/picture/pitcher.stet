@@ -6,10 +6,11 @@ import ./pebble { Pebble }
 import ./pot { Pot }
 
 // `id` keeps this picture's clips apart from another's. The children are drawn among the stones, so
-// that the water tints whatever part of them it covers.
-pub view Pitcher(game: Game, id: Int, children: view()) {
+// that the water tints whatever part of them it covers. The last stone is seen to fall `fall` rows.
+pub view Pitcher(game: Game, id: Int, fall: Int = 0, children: view()) {
   live puzzle = game.puzzle
   live shape = Pot(@puzzle.pitcher)
+  live dots = dots_in(@puzzle)
   live level = game.surface().height()
 
   <g class="pitcher">
@@ -19,10 +20,12 @@ pub view Pitcher(game: Game, id: Int, children: view()) {
         <rect class="deep" x="-1" width="16" height="16"/>
       </g>
     </g>
-    <path class="dots" d={dots(@puzzle)}/>
+    <path class="dots" d={@dots}/>
     <g class="seated">
-      for seated in game.seated key seated.stone {
-        <Pebble stone={seated.stone} pose={seated.pose}/>
+      for i, seated in game.seated key seated.stone {
+        <g class.falling={fall > 0 and i == game.seated.size - 1} style.--fall={fall}>
+          <Pebble stone={seated.stone} pose={seated.pose}/>
+        </g>
       }
     </g>
     children()
@@ -75,6 +78,6 @@ view Band(y: F64) {
 }
 
 // A faint dot for each cell, by which to judge what will fit.
-fn dots(puzzle: Puzzle) -> Text {
+fn dots_in(puzzle: Puzzle) -> Text {
   puzzle.pitcher.open.map(cell => outline.rounded([cell], depth: 0.42)).join(" ")
 }
