@@ -9,6 +9,7 @@ import ./report { Report }
 import ./rules/outlook
 import ./scene { Scene }
 import ./shelf { Shelf }
+import ./sound
 import ./words
 
 view Page() {
@@ -35,6 +36,15 @@ view Tools() {
 
   <nav class="tools">
     <button on.click={@shows_shelf = true}><Icon name={icons.amphora}/>"Pitchers"</button>
+    <button
+      class="icon"
+      aria-label="Sound"
+      aria-pressed={sound.is_on}
+      data-tip="Sound"
+      on.click={sound.toggle()}
+    >
+      <Icon name={if sound.is_on { icons.volume_2 } else { icons.volume_x }}/>
+    </button>
     <button
       class="icon"
       aria-label="How to play"

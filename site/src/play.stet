@@ -12,6 +12,7 @@ import ./rules/progress { Progress }
 import ./rules/puzzle { Seat }
 import ./rules/route
 import ./rules/stones { Stone }
+import ./sound
 import ./words { News }
 
 live saved = storage.slot("progress", Progress {})
@@ -89,7 +90,9 @@ pub fn pick_up(stone: Stone) {
   if @is_over or not @game.bank.has(stone) { return }
   drop_lead()
   @game.put_back()
-  if @game.pick_up(stone) { @news = :picked_up(stone) }
+  if not @game.pick_up(stone) { return }
+  @news = :picked_up(stone)
+  sound.play(:pick)
 }
 
 // Picks up the next stone along the bank, and goes round to the first after the last.
@@ -113,8 +116,9 @@ pub fn move(how: Move) {
   catch_up()
   if @game.move(how) {
     @news = :picked_up(stone)
+    if how is :turn(_) { sound.play(:turn) }
   } else if how is :turn(_) {
-    @news = :no_room_to_turn(stone)
+    refuse(:no_room_to_turn(stone))
   }
 
   // A turn in the middle of a drag may have opened the way.
@@ -125,10 +129,7 @@ pub fn let_go() {
   stone = @held else return
   catch_up()
   var before = copy @game
-  if not @game.let_go() {
-    @news = :would_stick_out(stone)
-    return
-  }
+  if not @game.let_go() { return refuse(:would_stick_out(stone)) }
 
   rows = (before.beak?.pose.at.y else 0) - (before.landing()?.pose.at.y else 0)
   before.put_back()
@@ -136,6 +137,14 @@ pub fn let_go() {
   take_stock(words.news_of_seating(@game))
   @fall = rows
   save()
+
+  sound.play(if @news is :left_dry(_) { :knock } else { :plop })
+  if @verdict == :drinking { sound.play(:drink) }
+}
+
+fn refuse(why: News) {
+  @news = why
+  sound.play(:refusal)
 }
 
 // A seated stone never moves, so this winds the whole game back to before it was picked up.
