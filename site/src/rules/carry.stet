@@ -25,6 +25,7 @@ pub type Carry {
   claim every i in 1..@trail.size { is_clear_move(@space, @stone, @trail[i - 1], @trail[i]) }
   // No part of it is in the clay or in another stone.
   claim every cell in @stone.cells(@pose) { @space.is_clear(cell) }
+  claim @space.is_in_range(@pose.at)
 
 spec fn is_clear_move(space: Space, stone: Stone, from: Pose, to: Pose) -> Bool {
   (every cell in stone.cells(to) { space.is_clear(cell) })
@@ -69,14 +70,27 @@ pub fn Carry.move(edit self, move: Move) -> Bool {
 // Lowers the stone straight down until something holds it up.
 pub fn Carry.sink(edit self) {
   claim @stone == old @stone and identical(@space, old @space)
-  claim after(@space, @stone, @pose, :slide(:down)) is none
+  claim @is_resting()
+  claim @pose.turns == old @pose.turns and @pose.at.x == old @pose.at.x
 
   while @move(:slide(:down)) {}
 }
 
+pub spec fn Carry.is_resting(self) -> Bool {
+  any cell in @stone.cells(@pose.shifted(Cell { x: 0, y: -1 })) { not @space.is_clear(cell) }
+}
+
 // Where a move would take a stone, or none if something is in the way.
 pub fn after(space: Space, stone: Stone, pose: Pose, move: Move) -> Pose? {
-  claim if result is some(to) { is_clear_move(space, stone, pose, to) }
+  claim if result is some(to) {
+    is_clear_move(space, stone, pose, to) and space.is_in_range(to.at)
+  }
+
+  // A slide is never refused without cause.
+  claim if move is :slide(way) and result is none {
+    to = pose.shifted(Cell { x: way.dx, y: way.dy })
+    not space.is_in_range(to.at) or any cell in stone.cells(to) { not space.is_clear(cell) }
+  }
 
   match move {
     :slide(direction) => {
@@ -89,7 +103,9 @@ pub fn after(space: Space, stone: Stone, pose: Pose, move: Move) -> Pose? {
 
 // A stone turns about the cell that it's held by if it can, and otherwise about another of its own.
 fn after_turn(space: Space, stone: Stone, pose: Pose, turn: Turn) -> Pose? {
-  claim if result is some(to) { is_clear_move(space, stone, pose, to) }
+  claim if result is some(to) {
+    is_clear_move(space, stone, pose, to) and space.is_in_range(to.at)
+  }
 
   cells = stone.cells(pose)
   for pivot in cells.sorted_by(cell => cell != pose.at) {

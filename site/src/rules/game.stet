@@ -39,6 +39,10 @@ spec fn is_covered(cell: Cell, stones: [Carry]) -> Bool {
   any stone in stones { stone.cells().has(cell) }
 }
 
+spec fn is_in_beak(cell: Cell, beak: Carry?) -> Bool {
+  beak is some(held) and held.cells().has(cell)
+}
+
 spec fn is_left_by(space: Space, pitcher: Space, stones: [Carry]) -> Bool {
   space.rim == pitcher.rim and space.mouth == pitcher.mouth and every cell: Cell {
     space.open.has(cell) == (pitcher.open.has(cell) and not is_covered(cell, stones))
@@ -80,6 +84,8 @@ pub fn Game.move(edit self, move: Move) -> Bool {
 
 // Where the stone in the beak would come to rest. It's none if it would stick out of the pitcher.
 pub fn Game.landing(self) -> Carry? {
+  claim if result is some(stone) { @beak?.stone == stone.stone and stone.is_resting() }
+
   var stone = try copy @beak
   stone.sink()
   if stone.cells().all(cell => cell.y < @space.rim) { stone } else { none }
@@ -112,6 +118,13 @@ pub fn Game.seats(self) -> List<Seat> { @seated.map(it => Seat { stone: it.stone
 
 // The room that's left for the water. A stone takes up room while it's still in the beak, too.
 pub fn Game.room(self) -> Space {
+  claim every cell: Cell {
+    result.open.has(cell)
+      == (@puzzle.pitcher.open.has(cell)
+        and not is_covered(cell, @seated)
+        and not is_in_beak(cell, @beak))
+  }
+
   if @beak is some(held) { @space.without(held.cells()) } else { @space }
 }
 
@@ -123,4 +136,10 @@ pub fn Game.surface(self) -> Surface {
 }
 
 // The crow can't drink with a stone in her beak.
-pub fn Game.is_won(self) -> Bool { @beak is none and @surface().reaches(@puzzle.mark) }
+pub fn Game.is_won(self) -> Bool {
+  // She never drinks while there's air under the mark, and always can once water has passed it.
+  claim if result { @space.room_below(@puzzle.mark) <= @puzzle.water }
+  claim if @beak is none and @space.room_below(@puzzle.mark) < @puzzle.water { result }
+
+  @beak is none and @surface().reaches(@puzzle.mark)
+}
