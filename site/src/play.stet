@@ -182,8 +182,8 @@ task follow_path {
   run while not @path.is_empty()
 
   while not @path.is_empty() {
-    _ = @game.move(@path.remove(0))
-    await sleep(35ms)
+    await sleep(30ms)
+    if not @path.is_empty() { _ = @game.move(@path.remove(0)) }
   }
 }
 

@@ -124,3 +124,9 @@ test "Space pressed twice doesn't press the button that was last clicked" {
   player.keys(tab, "nnnn..")
   expect whereabouts(tab, "pip") == [0, 0, 1]
 }
+
+test "a double click on the bank picks the stone up, and doesn't put it straight back" {
+  tab = open_tab("/")
+  tab.double_click(button_for("loaf"))
+  expect whereabouts(tab, "loaf") == [0, 1, 0]
+}

@@ -51,11 +51,12 @@ test "a game is taken up again after a reload, and can still be undone" {
 }
 
 test "a link opens its own pitcher, and a bad one opens the first" {
+  set_time_limit(120s)
   tab = open_tab("/")
   player.seat_boot(tab)
   tab.visit("/?pitcher=3")
   expect name(tab) == "The Leaning Ewer" and gauge(tab)[1] == "0"
-  tab.visit("/?pitcher={each("0", "-4", "jug")}")
+  tab.visit("/?pitcher={each("0", "-4", "jug", "9223372036854775807")}")
   expect name(tab) == "The Milk Jug"
 }
 

@@ -20,9 +20,11 @@ fn level(
   }
 }
 
-// The numbers after the shelf's are pitchers from the potter's wheel.
+const last_number = 999_999
+
+// The numbers after the shelf's are pitchers from the potter's wheel. Any other gives the first.
 pub fn numbered(number: Int) -> Level {
-  if number <= all.size { return on_shelf(number) else all[0] }
+  if number <= all.size or number > last_number { return on_shelf(number) else all[0] }
   Level {
     number,
     name: "Pitcher No. {number}",
