@@ -179,3 +179,10 @@ test "the sound stays off once it's turned off" {
   tab.reload()
   expect tab.attribute("Sound", "aria-pressed") == "false"
 }
+
+test "the thread runs from the beak to the stone, and bends round the shoulder" {
+  tab = open_tab("/")
+  pick(tab, "pip")
+  keys(tab, "vvvvvv>>")
+  expect tab.attribute(css(".thread"), "d") == "M 3.50 -6.85 L 3.50 -2.50 L 5.50 -2.50"
+}

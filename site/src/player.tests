@@ -1,5 +1,8 @@
 // Steps that a player takes, and ways to read the picture back, for the page's tests.
-import test_tabs { BrowserTab, css }
+import json
+import test_tabs { BrowserTab, css, open_tab }
+import ./rules/levels
+import ./rules/progress { Attempt, Progress }
 
 pub fn button_for(stone: Str) -> Text { css(".bank [aria-label^=\"The {stone},\"]") }
 pub fn pick(tab: BrowserTab, stone: Str) { tab.click(button_for(stone)) }
@@ -32,6 +35,18 @@ pub fn seat_loaf(tab: BrowserTab) {
 pub fn seat_twig(tab: BrowserTab) {
   pick(tab, "twig")
   keys(tab, "z.")
+}
+
+// Opens a pitcher with the first stones of its plan already seated, as if from an earlier visit.
+pub fn resumed(pitcher: Int, stones: Int) -> BrowserTab {
+  seats = levels.numbered(pitcher).puzzle.plan
+  tab = open_tab("/")
+  tab.store(:local, "progress", json.encode(Progress {
+    latest: Attempt { pitcher, seats: seats[..stones] },
+  }))
+
+  tab.visit("/")
+  tab
 }
 
 pub fn news(tab: BrowserTab) -> Text { tab.texts(css(".news")).join("") }

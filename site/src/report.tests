@@ -36,6 +36,8 @@ test "a win with a stone more earns two feathers" {
   expect tab.is_visible(role(:img, "2 of 3 feathers"))
   expect tab.is_visible("Little by little does the trick. It can be done with 1 stone fewer.")
   expect tally(tab)[..4] == ["Stones used", "4 of 5", "Left above the water", "1 square"]
+  expect tab.attribute(css("#above-water rect"), "y") == "-20"
+    and tab.count(css("#scene .dry")) == 4
 }
 
 test "a stone across the neck ends the game, with the whole belly gone to waste" {
@@ -69,4 +71,20 @@ test "the game ends when too much stone has been left above the line" {
   pick(tab, "pip")
   keys(tab, ">.")
   expect tab.is_visible("There isn't enough stone left on the bank to lift the water to the line.")
+}
+
+// These were counted from the drawing in levels.stet. Only the two cells at the mark are left open.
+test "the last pitcher's report counts each hollow, and leads on to the potter's wheel" {
+  tab = player.resumed(12, 9)
+  expect tally(tab) == [
+    "Stones used",
+    "9 of 11",
+    "Left above the water",
+    "0 squares",
+    "6 hollows shut in",
+    "9 squares",
+  ]
+  expect tab.count(css("#scene .hollow")) == 6 and player.depth(tab) == 8.0
+  tab.click("Next pitcher")
+  expect tab.texts(css(".brief h2")) == ["Pitcher No. 13"]
 }
