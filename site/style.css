@@ -8,7 +8,7 @@
   --font-heading: "Iowan Old Style", "Palatino Linotype", Palatino, Georgia, "Liberation Serif", serif;
   --ink: light-dark(#3a2215, #f6e9d6);
   --soft-ink: light-dark(#66452d, #dcc9bb);
-  --paper: light-dark(#fffaeee6, #241f33e6);
+  --paper: light-dark(#fffaee, #2a2439);
   --sand: light-dark(#c99a5b, #8a7190);
   --earth: light-dark(#8f6038, #4d3c52);
 
@@ -18,7 +18,7 @@
 
 button:not(.primary, .ghost, .plain) { background-color: color-mix(in oklab, var(--sand), transparent 75%); }
 
-dialog { background: light-dark(#fffaee, #2a2439); }
+dialog { background: var(--paper); }
 h2, h3 { font-family: var(--font-heading); }
 
 /* On a wide screen the pitcher stands in the middle, with words to its left and buttons to its right. */
@@ -103,7 +103,7 @@ h2, h3 { font-family: var(--font-heading); }
       / minmax(0, 1fr) auto;
   }
 
-  .backdrop { grid-area: 1 / 1 / 4 / -1; padding-top: 38dvh; --sun: 16% 34%; }
+  .backdrop { grid-area: 1 / 1 / 4 / -1; padding-top: 38dvh; --sun: 12% 44%; }
   .masthead { align-self: center; padding: 0.4rem 0 0 1rem; }
   .masthead h1 { font-size: 1rem; }
   .tools { padding: 0.4rem 0.6rem 0 0; }
@@ -114,6 +114,7 @@ h2, h3 { font-family: var(--font-heading); }
   .gauge div { display: block; border: 0; padding: 0; }
   .stage { margin-top: -2rem; padding-top: 0; }
   .ground { min-height: 0; padding: 0.9rem 0.2rem 0.3rem; }
+  .game:has(.report) .bank { display: none; }
   .panel { width: 100%; margin: 0; padding: 0.6rem 0.8rem 0.7rem; gap: 0.4rem; border-radius: 0; }
   .news { font-size: 1rem; line-height: 1.25; min-height: 2.5em; }
 }

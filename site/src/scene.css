@@ -25,6 +25,7 @@
 }
 
 .held { animation: appear 0.2s; }
+.held :global(.edge) { stroke: #fff3df; stroke-width: 0.07; }
 
 @keyframes glow {
   to { opacity: 0.5; }
