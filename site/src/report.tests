@@ -12,6 +12,7 @@ test "a win with the fewest stones earns three feathers, and shows its hollow" {
   player.seat_boot(tab)
   player.seat_loaf(tab)
   expect not tab.is_visible("She drinks!") and tab.count(css("#scene .hollow")) == 0
+  expect tab.count(css("#scene .dry")) == 0
   player.seat_twig(tab)
   expect tab.is_visible("She drinks!") and tab.is_visible(role(:img, "3 of 3 feathers"))
   expect tally(tab) == [

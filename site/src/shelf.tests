@@ -23,6 +23,18 @@ test "a win leads on to the next pitcher, and stands on the shelf after a reload
   expect tab.count(css(".choice")) == 12 and tab.count(css(".choice .pebble")) == 3
 }
 
+test "the shelf keeps a win's own feathers, even after starting over" {
+  tab = open_tab("/")
+  pick(tab, "pip")
+  keys(tab, ">.")
+  win_first(tab)
+  tab.click("Start over")
+  tab.reload()
+  expect gauge(tab) == ["11 squares", "0", "3"]
+  tab.click("Pitchers")
+  expect tab.is_visible("The Milk Jug, 2 of 3 feathers")
+}
+
 test "another pitcher starts afresh, with nothing to undo, but the same one carries on" {
   tab = open_tab("/")
   player.seat_boot(tab)

@@ -37,6 +37,11 @@ test "there's no hope once the stones that are left can't get in" {
   expect verdict(after("t", [seat(:twig, 2, 1, turns: 1)])) == :no_way_in
 }
 
+test "there's hope while the stones can get to just enough room" {
+  snug = puzzle.drawn("#..##\n#..##\n#oo~#\n#oo~#", "o", "") else panic("it's misdrawn")
+  expect verdict(Game(snug)) == :thirsty
+}
+
 test "there's no hope once too much stone is above the mark" {
   game = after("b", [seat(:bean, 1, 0, turns: 1), seat(:loaf, 1, 2)])
   expect shortfall(game) == 0 and verdict(game) == :too_little_stone
