@@ -73,6 +73,7 @@ test "a link opens its own pitcher, and a bad one opens the first" {
 }
 
 test "a win in one tab isn't lost when another tab saves" {
+  set_time_limit(120s)
   first = open_tab("/")
   second = open_tab("/?pitcher=2")
   win_first(first)

@@ -38,7 +38,7 @@ test "there's no hope once the stones that are left can't get in" {
 }
 
 test "there's hope while the stones can get to just enough room" {
-  snug = puzzle.drawn("#..##\n#..##\n#oo~#\n#oo~#", "o", "") else panic("it's misdrawn")
+  snug = puzzle.drawn("#..##\n#..##\n#oo~#\n#oo##", "o", "") else panic("it's misdrawn")
   expect verdict(Game(snug)) == :thirsty
 }
 
