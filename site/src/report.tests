@@ -89,3 +89,101 @@ test "the last pitcher's report counts each hollow, and leads on to the potter's
   tab.click("Next pitcher")
   expect tab.texts(css(".brief h2")) == ["Pitcher No. 13"]
 }
+
+const plugged =
+  "Dry stone plugs the pitcher just under the line, and the water is caught beneath it."
+
+fn carry(tab: BrowserTab, stone: Str, letters: Str) {
+  pick(tab, stone)
+  keys(tab, letters)
+}
+
+// The heading and the reason that the report shows, and then what a screen reader is told.
+fn ending(tab: BrowserTab) -> List<Text> {
+  tab.texts(css(".verdict h3, .verdict p")) + tab.texts(css(".panel [role=status]"))
+}
+
+// The boot would now come to rest across the neck, with its foot just under the line.
+fn jug_ready_to_plug() -> BrowserTab {
+  tab = open_tab("/")
+  carry(tab, "loaf", "<vvvvvvv>>.")
+  carry(tab, "twig", "<x.")
+  tab
+}
+
+test "a dry plug leaves 1 square to fill, and is given as the reason, even after a reload" {
+  tab = jug_ready_to_plug()
+  carry(tab, "boot", "z.")
+  for _ in 0..2 {
+    expect player.gauge(tab) == ["1 square", "3", "3"] and player.depth(tab) == 3.0
+    expect ending(tab) == ["Still thirsty", plugged, plugged]
+    expect tally(tab) == [
+      "Stones used",
+      "3 of 5",
+      "Left above the water",
+      "2 squares",
+      "2 hollows shut in",
+      "4 squares",
+    ]
+    tab.reload()
+  }
+}
+
+test "play goes on once a dry plug is undone" {
+  tab = jug_ready_to_plug()
+  carry(tab, "boot", "z.")
+  tab.click("Undo")
+  expect player.gauge(tab)[0] == "4 squares" and player.depth(tab) == 2.0
+  expect tab.count(css(".report")) == 0
+  pick(tab, "pip")
+  expect whereabouts(tab, "pip") == [0, 1, 0]
+}
+
+test "a dry plug that's still in the beak leaves 1 square to fill, and doesn't end the game" {
+  tab = jug_ready_to_plug()
+  carry(tab, "boot", "zvvvvvv")
+  expect player.gauge(tab)[0] == "1 square" and player.depth(tab) == 3.0
+  expect tab.count(css(".report")) == 0
+  tab.press("escape")
+  expect player.gauge(tab)[0] == "4 squares"
+}
+
+test "a dry plug is the reason when the bank is empty, too" {
+  tab = open_tab("/?pitcher=2")
+  carry(tab, "spindle", "xvvvvvvv>z.")
+  carry(tab, "bean", "<vvvvvvvv<.")
+  carry(tab, "clog", "zvvvvv<x>>.")
+  carry(tab, "pip", "vvvvvv<v<<.")
+  carry(tab, "newt", "zvvvvvv<.")
+  carry(tab, "anvil", "z.")
+  expect tally(tab)[1] == "6 of 6" and player.depth(tab) == 4.0
+  expect player.gauge(tab)[0] == "1 square"
+  expect ending(tab) == ["Still thirsty", plugged, plugged]
+}
+
+test "she drinks when the water has risen past a stone that fills the neck" {
+  tab = open_tab("/")
+  carry(tab, "loaf", "<vvvvvvv<.")
+  carry(tab, "twig", "zvvvvvvv>.")
+  carry(tab, "pip", ".")
+  carry(tab, "boot", "z.")
+  expect player.gauge(tab)[0] == "0 squares" and player.depth(tab) == 4.5
+  expect tab.is_visible("She drinks!") and tab.is_visible(role(:img, "2 of 3 feathers"))
+}
+
+test "a stone that fills the neck with air beneath it leaves that air to fill" {
+  tab = open_tab("/")
+  carry(tab, "boot", "<x.")
+  carry(tab, "loaf", "<.")
+  reason = "The stones that are left can't get to enough of the room under the line."
+  expect player.gauge(tab)[0] == "5 squares" and ending(tab) == ["Still thirsty", reason, reason]
+}
+
+test "she drinks when the water is exactly at the line" {
+  tab = open_tab("/")
+  player.seat_boot(tab)
+  player.seat_loaf(tab)
+  player.seat_twig(tab)
+  expect player.gauge(tab)[0] == "0 squares" and player.depth(tab) == 4.0
+  expect tab.is_visible("She drinks!") and tab.is_visible(role(:img, "3 of 3 feathers"))
+}
