@@ -9,13 +9,22 @@ pub type Verdict = thirsty | drinking | too_little_stone | no_way_in
 // How many more cells of stone have to go under the mark. A stone in the beak counts as far as it
 // has been dipped.
 pub fn shortfall(game: Game) -> Int {
-  claim if game.is_won() { result == 0 }
+  // It's 0 exactly when the water is at the mark or above, which is when an empty beak can drink.
+  claim (result == 0) == game.surface().reaches(game.puzzle.mark)
+  claim if game.beak is none { (result == 0) == game.is_won() }
 
   max(game.room().room_below(game.puzzle.mark) - game.puzzle.water, 0)
 }
 
 // The verdict on the stones that are seated. One in the beak counts as being on the bank.
 pub fn verdict(game: Game) -> Verdict {
+  claim if game.beak is none { (result == :drinking) == game.is_won() }
+
+  // The bank is never blamed, nor the player kept playing, unless there's air left to fill.
+  claim if result is :thirsty | :too_little_stone | :no_way_in {
+    game.space.room_below(game.puzzle.mark) > game.puzzle.water
+  }
+
   var settled = copy game
   settled.put_back()
   if settled.is_won() { return :drinking }

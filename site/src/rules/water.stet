@@ -23,6 +23,9 @@ pub fn surface(space: Space, water: Int) -> Surface {
 
 // Whether the water stands at least `height` rows deep.
 pub fn Surface.reaches(self, height: Int) -> Bool {
+  // Its depth is row + wet / room.
+  claim result == (@row * @room + @wet >= height * @room)
+
   @row >= height or (@row + 1 == height and @wet == @room)
 }
 
