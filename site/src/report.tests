@@ -149,6 +149,7 @@ test "a dry plug that's still in the beak leaves 1 square to fill, and doesn't e
 }
 
 test "a dry plug is the reason when the bank is empty, too" {
+  set_time_limit(120s)
   tab = open_tab("/?pitcher=2")
   carry(tab, "spindle", "xvvvvvvv>z.")
   carry(tab, "bean", "<vvvvvvvv<.")

@@ -49,6 +49,8 @@ pub fn moral(verdict: Verdict, game: Game) -> Text {
     :drinking if extra <= 0 =>
       "Little by little does the trick, and no crow could do it with fewer stones."
     :drinking => "Little by little does the trick. It can be done with {extra.with_noun("stone", "stones")} fewer."
+    :plugged =>
+      "Dry stone plugs the pitcher just under the line, and the water is caught beneath it."
     :too_little_stone => "There isn't enough stone left on the bank to lift the water to the line."
     :no_way_in => "The stones that are left can't get to enough of the room under the line."
     :thirsty => ""

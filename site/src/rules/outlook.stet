@@ -4,16 +4,21 @@ import ./grid { Cell }
 import ./route
 import ./space { Space }
 
-pub type Verdict = thirsty | drinking | too_little_stone | no_way_in
+pub type Verdict = thirsty | drinking | plugged | too_little_stone | no_way_in
 
 // How many more cells of stone have to go under the mark. A stone in the beak counts as far as it
-// has been dipped.
+// has been dipped. Water that's caught under a dry plug has no air left to fill, and counts as 1.
 pub fn shortfall(game: Game) -> Int {
   // It's 0 exactly when the water is at the mark or above, which is when an empty beak can drink.
   claim (result == 0) == game.surface().reaches(game.puzzle.mark)
   claim if game.beak is none { (result == 0) == game.is_won() }
 
-  max(game.room().room_below(game.puzzle.mark) - game.puzzle.water, 0)
+  if game.surface().reaches(game.puzzle.mark) { 0 } else { max(air_under_mark(game), 1) }
+}
+
+// This is negative once some of the water is above the mark.
+fn air_under_mark(game: Game) -> Int {
+  game.room().room_below(game.puzzle.mark) - game.puzzle.water
 }
 
 // The verdict on the stones that are seated. One in the beak counts as being on the bank.
@@ -25,13 +30,18 @@ pub fn verdict(game: Game) -> Verdict {
     game.space.room_below(game.puzzle.mark) > game.puzzle.water
   }
 
+  // It's plugged exactly when the water fills all the room under the mark, and the row just under
+  // the mark has none of that room.
+  claim (result == :plugged)
+    == (game.space.room_below(game.puzzle.mark) == game.puzzle.water
+      and game.space.room_below(game.puzzle.mark - 1) == game.puzzle.water)
+
   var settled = copy game
   settled.put_back()
   if settled.is_won() { return :drinking }
 
-  // With no shortfall, the water is trapped under a plug, and it would take one more cell to lift
-  // it.
-  needed = max(shortfall(settled), 1)
+  needed = air_under_mark(settled)
+  if needed == 0 { return :plugged }
   if settled.bank.sum(stone => stone.bulk()) < needed { return :too_little_stone }
   if can_reach(settled, needed) { :thirsty } else { :no_way_in }
 }

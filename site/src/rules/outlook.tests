@@ -43,8 +43,14 @@ test "there's hope while the stones can get to just enough room" {
 }
 
 test "there's no hope once too much stone is above the mark" {
-  game = after("b", [seat(:bean, 1, 0, turns: 1), seat(:loaf, 1, 2)])
-  expect shortfall(game) == 0 and verdict(game) == :too_little_stone
+  game = after("t", [seat(:twig, 1, 1, turns: 1), seat(:loaf, 1, 3)])
+  expect shortfall(game) == 1 and verdict(game) == :too_little_stone
+}
+
+test "there's no hope once a dry plug has caught the water, whatever is left on the bank" {
+  game = after(each("b", "bi"), [seat(:bean, 1, 0, turns: 1), seat(:loaf, 1, 2)])
+  expect shortfall(game) == 1 and verdict(game) == :plugged
+  expect not can_reach(game, 1)
 }
 
 test "a hollow is a pocket under the mark with no way to the neck" {
@@ -76,7 +82,7 @@ test "a game that's called hopeless is never won afterward" (choices: [(u8, u8);
     lowest_first = route.poses(game.space, stone).sorted_by(pose => pose.at.y)
     game = route.seated(game, Seat { stone, pose: lowest_first[Int(where_to) % 8] }) else continue
     expect not (is_hopeless and game.is_won())
-    is_hopeless = is_hopeless or verdict(game) is :too_little_stone | :no_way_in
+    is_hopeless = is_hopeless or verdict(game) is not :thirsty | :drinking
   }
 }
 
