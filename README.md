@@ -22,6 +22,10 @@ It's written in Stet, whose pages are experimental. It has only been tried in Ch
 | Put it back | Tap its dent in the bank | Escape |
 | Undo, or get a hint | Undo, Hint | U, H |
 
+"Still to fill" counts the squares of air under the gold line, so at least that much more stone has to go under it. A stone in the beak counts as far as it has been dipped. It reads 0 only once the water is at the line or above.
+
+A dry plug loses the game. If stone fills the row just under the line, and the water only comes up to its underside, there's no air left, but nothing can lift the water either. "Still to fill" then reads 1 square. A plug that's still in the beak reads 1 too, and can be taken out again.
+
 A win with the fewest stones possible earns three feathers, and each stone more costs one, down to one. The browser keeps your best win at each pitcher on the shelf, and the last game that you played. Choosing another pitcher gives up that game.
 
 ## The rules, and what's proved
@@ -34,11 +38,14 @@ These are proved for every pitcher and any order of play, for calls that return.
 - **Every stone is on the bank, in the beak or in the pitcher, exactly once.**
 - **A stone stays where it's seated.** It rests on something, is wholly inside the pitcher, and overlaps no other. Picking up, moving, putting back or letting go of another stone never shifts it.
 - **The crow never drinks while there's air under the line.**
+- **"Still to fill" is 0 exactly when the water is at the line or above.** With her beak empty, that's exactly when she drinks.
+- **A loss is put down to a dry plug exactly when there is one.** The stones on the bank are only blamed while there's air under the line.
 
 These are only tested.
 
 - Each pitcher on the shelf can be won, and not with fewer stones than the page says. So can the wheel's first 30. The wheel makes the rest in the same way, by packing stones along real routes.
 - Hints lead to a win, and a game that's called hopeless can't be won.
+- "Still to fill" is the right number when it isn't 0.
 - The hollows, the dry stone and the feathers are counted rightly.
 - The page draws what the rules say, and its pointer, keys, Undo and saving work. A saved game is played again by the rules as it's read, so it's checked on every load.
 
@@ -51,13 +58,13 @@ Nothing checks how the sounds sound, or how the animations move.
 - A stone that's let go sinks straight down, and doesn't tip or roll. The crow keeps hold of one that would stick out above the rim.
 - A seated stone can't be moved. Undo winds the whole game back by one stone, and like a hint it costs nothing.
 - Hints follow one known way to win. There are often others.
-- A game ends as soon as the bank plainly has too little stone, or none that can get to enough of the room. A game can be lost some stones before that shows.
+- A game ends as soon as a dry plug is seated, or the bank plainly has too little stone, or none that can get to enough of the room. A game can be lost some stones before that shows.
 
 ## The code
 
 | In site/src | What it has |
 |-|-|
-| rules/ | The rules, with no vars or views. The claims are mostly in carry.stet, water.stet and game.stet. levels.stet has each pitcher as a drawing, and potter.stet makes more |
+| rules/ | The rules, with no vars or views. The claims are mostly in carry.stet, water.stet, game.stet and outlook.stet. levels.stet has each pitcher as a drawing, and potter.stet makes more |
 | picture/ | The pitcher, the stones, the crow and the country, in SVG |
 | play.stet | The state of the game on the screen |
 | pointing.stet, controls.stet | The pointer, the buttons and the keys |
