@@ -31,6 +31,17 @@ pub fn Cell.turned(self, quarters: Int) -> Cell {
   }
 }
 
+// No turns leave a cell alone, and each one more takes it through a right angle to the left, at the
+// same distance from the origin.
+pub proof fn turns_are_right_angles(cell: Cell, quarters: Int) {
+  require quarters < Int.max_value()
+
+  spec from = cell.turned(quarters)
+  spec to = cell.turned(quarters + 1)
+  claim cell.turned(0) == cell
+  claim to.x == -from.y and to.y == from.x
+}
+
 pub table quarters(turn: Turn) -> Int {
   :left  => 1
   :right => -1
@@ -39,14 +50,65 @@ pub table quarters(turn: Turn) -> Int {
 // The cells that this one passes through in a quarter turn about `pivot`, ending where it lands. It
 // goes round the square ring that it lies on, one cell at a time, so it can't jump over anything.
 pub fn Cell.swing(self, pivot: Cell, turn: Turn) -> List<Cell> {
+  // It passes just the cells of its ring that lie between where it starts and where it lands.
+  claim every cell: Cell {
+    result.has(cell) == (cell != self and is_on_arc(cell, self, pivot, turn))
+  }
+
+  // It takes them in order, and skips none.
+  claim result.size == steps_to_landing(self, self, pivot, turn)
+  claim every i, cell in result { steps_between(self, cell) == i + 1 }
+
   var offset = @minus(pivot)
   var passed = List<Cell>()
-  for _ in 0..2 * offset.ring() {
+  for done in 0..2 * offset.ring() {
+    invariant passed.size == done and steps_between(self, pivot.plus(offset)) == done
+    invariant is_on_arc(pivot.plus(offset), self, pivot, turn)
+    invariant every i, cell in passed {
+      steps_between(self, cell) == i + 1 and is_on_arc(cell, self, pivot, turn)
+    }
+
     offset = offset.along_ring(turn)
     passed.push(pivot.plus(offset))
   }
 
+  prove every cell: Cell {
+    if cell != self and is_on_arc(cell, self, pivot, turn) { passed.has(cell) }
+  } by {
+    prove 0 < steps_between(self, cell) <= passed.size
+    arc_never_forks(cell, passed[steps_between(self, cell) - 1], self, pivot, turn)
+  }
+
   passed
+}
+
+pub spec fn steps_between(a: Cell, b: Cell) -> Int { (a.x - b.x).abs() + (a.y - b.y).abs() }
+
+// How far `cell` is from where a quarter turn about `pivot` takes `start`.
+pub spec fn steps_to_landing(cell: Cell, start: Cell, pivot: Cell, turn: Turn) -> Int {
+  (right, up) = (start.x - pivot.x, start.y - pivot.y)
+  match turn {
+    :left => (pivot.x - up - cell.x).abs() + (pivot.y + right - cell.y).abs()
+    :right => (pivot.x + up - cell.x).abs() + (pivot.y - right - cell.y).abs()
+  }
+}
+
+spec fn rings_out(cell: Cell, pivot: Cell) -> Int {
+  max((cell.x - pivot.x).abs(), (cell.y - pivot.y).abs())
+}
+
+// Whether `cell` is as far out from the pivot as `start`, and on a shortest way to its landing.
+pub spec fn is_on_arc(cell: Cell, start: Cell, pivot: Cell, turn: Turn) -> Bool {
+  rings_out(cell, pivot) == rings_out(start, pivot)
+    and steps_between(start, cell) + steps_to_landing(cell, start, pivot, turn)
+      == steps_to_landing(start, start, pivot, turn)
+}
+
+proof fn arc_never_forks(a: Cell, b: Cell, start: Cell, pivot: Cell, turn: Turn) {
+  require is_on_arc(a, start, pivot, turn) and is_on_arc(b, start, pivot, turn)
+  require steps_between(start, a) == steps_between(start, b)
+
+  claim a == b
 }
 
 fn Cell.ring(self) -> Int { max(@x.abs(), @y.abs()) }

@@ -56,7 +56,9 @@ pub fn Stone.bulk(self) -> Size { shapes[Int(self)].size }
 pub data Pose { at: Cell, turns: Int = 0 }
 
 pub fn Stone.cells(self, pose: Pose) -> List<Cell> {
-  claim result.size == @bulk()
+  // It covers as many different cells as its bulk, and one of them is where it's held.
+  claim result.size == @bulk() and result.has(pose.at)
+  claim every i, cell in result { not result[..i].has(cell) }
   claim every cell in result { cell.y >= pose.at.y - reach }
 
   shapes[Int(self)].map(
@@ -69,4 +71,51 @@ pub fn Pose.shifted(self, by_cells: Cell) -> Pose { Pose { at: @at.plus(by_cells
 pub fn Pose.turned_about(self, pivot: Cell, turn: Turn) -> Pose {
   quarters = grid.quarters(turn)
   Pose { at: pivot.plus(@at.minus(pivot).turned(quarters)), turns: @turns + quarters }
+}
+
+// A slide carries each cell of a stone the same way.
+pub proof fn slides_as_one(stone: Stone, from: Pose, to: Pose) {
+  require from.turns == to.turns
+
+  spec slid = stone.cells(to)
+  claim every i, cell in stone.cells(from) {
+    slid[i].x - cell.x == to.at.x - from.at.x and slid[i].y - cell.y == to.at.y - from.at.y
+  }
+}
+
+// A turn carries each cell of a stone to the end of its swing.
+pub proof fn turns_as_one(stone: Stone, pose: Pose, pivot: Cell, turn: Turn) {
+  spec turned = stone.cells(pose.turned_about(pivot, turn))
+  claim every i, cell in stone.cells(pose) {
+    grid.steps_to_landing(turned[i], cell, pivot, turn) == 0
+  }
+}
+
+// A stone that lies unturned at the origin covers the cells of its sketch and no others, and is all
+// in one piece. The build works this out for each stone, and the two lemmas above move it about.
+pub proof fn shapes_are_as_sketched() { claim misshapen.is_empty() }
+
+const misshapen: List<Stone> = Stone.all.filter(stone => not is_as_sketched(stone))
+
+fn is_as_sketched(stone: Stone) -> Bool {
+  cells = stone.cells(Pose { at: Cell { x: 0, y: 0 } })
+  marks = stone.sketch.bytes.count(mark => mark is '#' | 'o')
+  cells.size == marks and cells.all(cell => is_marked(stone.sketch, cell)) and is_one_piece(cells)
+}
+
+// This counts along the sketch from its "o", so that it shares nothing with `read_sketch`.
+fn is_marked(sketch: Str, cell: Cell) -> Bool {
+  width = sketch.find('/') else sketch.size
+  grip = sketch.find('o') else return false
+  0 <= grip % (width + 1) + cell.x < width
+    and sketch.bytes.get(grip + cell.x - cell.y * (width + 1)) is some('#' | 'o')
+}
+
+fn is_one_piece(cells: [Cell]) -> Bool {
+  var piece: List<Cell> = [cells[0]]
+  for _ in cells {
+    piece = cells.filter(it => piece.has(it) or it.neighbors().any(n => piece.has(n)))
+  }
+
+  piece.size == cells.size
 }
