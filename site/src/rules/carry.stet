@@ -28,8 +28,11 @@ pub type Carry {
   claim @space.is_in_range(@pose.at)
 
 spec fn is_clear_move(space: Space, stone: Stone, from: Pose, to: Pose) -> Bool {
-  (every cell in stone.cells(to) { space.is_clear(cell) })
-    and (is_slide(from, to) or is_clear_turn(space, stone, from, to))
+  is_clear_of(space, stone, to) and (is_slide(from, to) or is_clear_turn(space, stone, from, to))
+}
+
+spec fn is_clear_of(space: Space, stone: Stone, pose: Pose) -> Bool {
+  every cell in stone.cells(pose) { space.is_clear(cell) }
 }
 
 spec fn is_slide(from: Pose, to: Pose) -> Bool {
@@ -48,6 +51,7 @@ spec fn is_clear_turn(space: Space, stone: Stone, from: Pose, to: Pose) -> Bool 
 
 pub fn Carry.new(stone: Stone, take space: Space) -> Carry {
   claim result.stone == stone and identical(result.space, space)
+  claim result.pose == space.entry()
 
   pose = space.entry()
   Carry { stone, space, pose, trail: proof_only([pose]) }
@@ -59,6 +63,7 @@ pub fn Carry.cells(self) -> List<Cell> { @stone.cells(@pose) }
 pub fn Carry.move(edit self, move: Move) -> Bool {
   claim @stone == old @stone and identical(@space, old @space)
   claim result == (after(@space, @stone, old @pose, move) is not none)
+  claim if not result { identical(self, old self) }
   claim @pose == (after(@space, @stone, old @pose, move) else old @pose)
 
   pose = after(@space, @stone, @pose, move) else return false
@@ -71,9 +76,26 @@ pub fn Carry.move(edit self, move: Move) -> Bool {
 pub fn Carry.sink(edit self) {
   claim @stone == old @stone and identical(@space, old @space)
   claim @is_resting()
-  claim @pose.turns == old @pose.turns and @pose.at.x == old @pose.at.x
+  claim (old self).sinks_to(@pose)
 
-  while @move(:slide(:down)) {}
+  while @move(:slide(:down)) {
+    invariant @stone == old @stone and identical(@space, old @space)
+    invariant (old self).can_drop_to(@pose)
+  }
+}
+
+// Whether this is the first pose straight below the stone at which something holds it up.
+pub spec fn Carry.sinks_to(self, pose: Pose) -> Bool {
+  @can_drop_to(pose) and not is_clear_of(@space, @stone, pose.shifted(Cell { x: 0, y: -1 }))
+}
+
+spec fn Carry.can_drop_to(self, pose: Pose) -> Bool {
+  pose.turns == @pose.turns
+    and pose.at.x == @pose.at.x
+    and pose.at.y <= @pose.at.y
+    and every y in pose.at.y..=@pose.at.y {
+      is_clear_of(@space, @stone, Pose { at: Cell { x: pose.at.x, y }, turns: pose.turns })
+    }
 }
 
 pub spec fn Carry.is_resting(self) -> Bool {
@@ -92,6 +114,13 @@ pub fn after(space: Space, stone: Stone, pose: Pose, move: Move) -> Pose? {
     not space.is_in_range(to.at) or any cell in stone.cells(to) { not space.is_clear(cell) }
   }
 
+  // A slide goes one cell the way that was asked.
+  claim if move is :slide(way) and result is some(to) { is_slid(pose, to, way) }
+
+  // So does a turn, and it's only refused if there's no room to swing about any of the stone's
+  // cells.
+  claim if move is :turn(turn) { is_outcome_of_turn(result, space, stone, pose, turn) }
+
   match move {
     :slide(direction) => {
       to = pose.shifted(Cell { x: direction.dx, y: direction.dy })
@@ -101,14 +130,57 @@ pub fn after(space: Space, stone: Stone, pose: Pose, move: Move) -> Pose? {
   }
 }
 
+// This spells the directions out again, so that a slip in their table can't go unnoticed.
+spec fn is_slid(from: Pose, to: Pose, way: Direction) -> Bool {
+  is_slide(from, to) and match way {
+    :down => to.at.y < from.at.y
+    :up => to.at.y > from.at.y
+    :left => to.at.x < from.at.x
+    :right => to.at.x > from.at.x
+  }
+}
+
+spec fn is_outcome_of_turn(
+  outcome: Pose?,
+  space: Space,
+  stone: Stone,
+  from: Pose,
+  turn: Turn,
+) -> Bool {
+  to = outcome else return every pivot in stone.cells(from) {
+    not has_room_to_turn(space, stone, from, pivot, turn)
+  }
+
+  to.turns == from.turns + (if turn == :left { 1 } else { -1 })
+    and (to.at == from.at or not has_room_to_turn(space, stone, from, from.at, turn))
+    and any pivot in stone.cells(from) {
+      to == from.turned_about(pivot, turn) and has_room_to_turn(space, stone, from, pivot, turn)
+    }
+}
+
+spec fn has_room_to_turn(space: Space, stone: Stone, from: Pose, pivot: Cell, turn: Turn) -> Bool {
+  to = from.turned_about(pivot, turn)
+  space.is_in_range(to.at) and is_clear_of(space, stone, to) and every cell in stone.cells(from) {
+    every passed in cell.swing(pivot, turn) { space.is_clear(passed) }
+  }
+}
+
 // A stone turns about the cell that it's held by if it can, and otherwise about another of its own.
 fn after_turn(space: Space, stone: Stone, pose: Pose, turn: Turn) -> Pose? {
   claim if result is some(to) {
     is_clear_move(space, stone, pose, to) and space.is_in_range(to.at)
   }
 
+  claim is_outcome_of_turn(result, space, stone, pose, turn)
+
   cells = stone.cells(pose)
-  for pivot in cells.sorted_by(cell => cell != pose.at) {
+  pivots = cells.sorted_by(cell => cell != pose.at)
+  prove pivots[0] == pose.at
+  for tried, pivot in pivots {
+    invariant every other in pivots[..tried] {
+      not has_room_to_turn(space, stone, pose, other, turn)
+    }
+
     to = pose.turned_about(pivot, turn)
     if fits(space, stone, to) and can_swing(space, cells, pivot, turn) { return to }
   }

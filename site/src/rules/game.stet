@@ -3,7 +3,7 @@ import ./carry { Carry, Move }
 import ./grid { Cell }
 import ./puzzle { Puzzle, Seat }
 import ./space { Space }
-import ./stones { Stone }
+import ./stones { Pose, Stone }
 import ./water { Surface }
 
 // `seated` is in the order that the stones went in, and `space` is the room that they leave.
@@ -59,6 +59,7 @@ pub fn Game.new(puzzle: Puzzle) -> Game {
 pub fn Game.pick_up(edit self, stone: Stone) -> Bool {
   claim result == (old @beak is none and old @bank.has(stone) and not old @is_won())
   claim if result { @beak?.stone == stone } else { identical(self, old self) }
+  claim if result { @beak?.pose == @space.entry() }
   claim is_pitcher_unchanged(self, old self)
 
   if @beak is not none or @is_won() { return false }
@@ -78,6 +79,15 @@ pub fn Game.put_back(edit self) {
 // Returns false if the beak is empty, or if something is in the stone's way.
 pub fn Game.move(edit self, move: Move) -> Bool {
   claim @bank == old @bank and is_pitcher_unchanged(self, old self)
+  claim if not result { identical(self, old self) }
+
+  // The stone goes wherever the move takes it, if it can.
+  claim if old @beak is some(held) {
+    to = carry.after(@space, held.stone, held.pose, move)
+    result == (to is not none) and @beak?.stone == held.stone and @beak?.pose == (to else held.pose)
+  } else {
+    not result
+  }
 
   if edit @beak is some(held) { held.move(move) } else { false }
 }
@@ -86,9 +96,23 @@ pub fn Game.move(edit self, move: Move) -> Bool {
 pub fn Game.landing(self) -> Carry? {
   claim if result is some(stone) { @beak?.stone == stone.stone and stone.is_resting() }
 
+  // It's straight below, as far down as the stone can drop.
+  claim if result is some(stone) {
+    @beak is some(held) and held.sinks_to(stone.pose) and not sticks_out(held, stone.pose)
+  }
+
+  // No stone is refused unless it would stick out from there.
+  claim if result is none and @beak is some(held) {
+    any pose: Pose { held.sinks_to(pose) and sticks_out(held, pose) }
+  }
+
   var stone = try copy @beak
   stone.sink()
   if stone.cells().all(cell => cell.y < @space.rim) { stone } else { none }
+}
+
+spec fn sticks_out(held: Carry, pose: Pose) -> Bool {
+  any cell in held.stone.cells(pose) { cell.y >= held.space.rim }
 }
 
 // Lets the stone in the beak sink to its landing. If it has none, the crow keeps hold of it.

@@ -16,6 +16,9 @@ pub fn Space.entry(self) -> Pose { Pose { at: Cell { x: @mouth, y: @rim + stones
 
 // The sky has no end, but the crow keeps near the mouth.
 pub fn Space.is_in_range(self, at: Cell) -> Bool {
+  // That never stops a stone inside the pitcher, or on its way there from the entry.
+  claim if at.y < @rim or (at.y <= @entry().at.y and (at.x - @mouth).abs() <= 3) { result }
+
   at.y < @rim or (at.y <= @rim + stones.reach and @mouth - leash <= at.x <= @mouth + leash)
 }
 
