@@ -17,6 +17,11 @@ pub type News =
 
 // The news of the stone that was seated last.
 pub fn news_of_seating(game: Game) -> News {
+  // A stone is said to lift nothing exactly when all of it is above the water.
+  claim if game.seated.last() is some(stone) {
+    (result is :left_dry(_)) == every cell in stone.cells() { cell.y > game.surface().row }
+  }
+
   last = game.seated.last() else return :fresh_start
   submerged = game.surface().submerged(last.cells())
   if submerged == 0.0 { return :left_dry(last.stone) }

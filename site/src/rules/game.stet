@@ -127,10 +127,18 @@ pub fn Game.let_go(edit self) -> Bool {
     identical(self, old self)
   }
 
+  // Only what it sinks under the water lifts it.
+  claim if old @landing() is some(stone) {
+    water.is_lifted_by(stone.cells(), (old self).surface_with_empty_beak(), @surface())
+  }
+
   stone = @landing() else return false
+  proof water.only_what_is_submerged_lifts(@space, @puzzle.water, stone.cells())
   @space = @space.without(stone.cells())
   @seated.push(stone)
   @beak = none
+  prove every i in 0..old @seated.size { identical(@seated[..i], (old @seated)[..i]) }
+  prove identical(@seated[..@seated.size - 1], old @seated)
   true
 }
 
@@ -156,8 +164,21 @@ pub fn Game.surface(self) -> Surface {
   // However the stones lie, all of the puzzle's water is under the surface, and no more.
   claim @room().room_below(result.row) + result.wet == @puzzle.water
 
+  // A stone in the beak only lifts it once it's dipped, and an empty beak lifts nothing.
+  claim if @beak is some(held) {
+    water.is_lifted_by(held.cells(), @surface_with_empty_beak(), result)
+  } else {
+    result == @surface_with_empty_beak()
+  }
+
+  if @beak is some(held) {
+    proof water.only_what_is_submerged_lifts(@space, @puzzle.water, held.cells())
+  }
+
   water.surface(@room(), @puzzle.water)
 }
+
+spec fn Game.surface_with_empty_beak(self) -> Surface { water.surface(@space, @puzzle.water) }
 
 // The crow can't drink with a stone in her beak.
 pub fn Game.is_won(self) -> Bool {

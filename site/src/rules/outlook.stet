@@ -99,10 +99,12 @@ fn take_pocket(edit cells: Set<Cell>, start: Cell) -> List<Cell> {
 pub data Waste { dry_stone: F64, hollows: Size, hollow_cells: Int }
 
 pub fn waste(game: Game) -> Waste {
+  claim result.dry_stone == game.surface().dry(game.seated.flat_map(seated => seated.cells()))
+
   pockets = hollows(game.space, game.puzzle.mark)
   stone = game.seated.flat_map(seated => seated.cells())
   Waste {
-    dry_stone: F64(stone.size) - game.surface().submerged(stone),
+    dry_stone: game.surface().dry(stone),
     hollows: pockets.size,
     hollow_cells: pockets.sum(pocket => pocket.size),
   }

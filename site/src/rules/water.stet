@@ -1,9 +1,9 @@
 // Where the water stands. It seeps round the stones, so it has one level throughout the pitcher.
-import ./grid { Cell }
+import ./grid { Cell, Span }
 import ./space { Space }
 
 // The rows below `row` are full. That row has `room` open cells, and holds `wet` cells of water.
-pub data Surface { row: Int, wet: Int, room: Int } where 0 < wet <= room
+pub data Surface { row: Span, wet: Size, room: Size } where 0 < wet <= room
 
 // The open cells are filled from the floor up, until all of the water has a place.
 pub fn surface(space: Space, water: Int) -> Surface {
@@ -29,11 +29,45 @@ pub fn Surface.reaches(self, height: Int) -> Bool {
   @row >= height or (@row + 1 == height and @wet == @room)
 }
 
-pub fn Surface.height(self) -> F64 { F64(@row) + F64(@wet) / F64(@room) }
+// How many rows deep the water is drawn.
+pub fn Surface.height(self) -> F64 {
+  // That's in its own row, and covers the share of that row that's wet.
+  claim F64(@row) <= result <= F64(@row) + 1.0
+  claim (result - F64(@row) - F64(@wet) / F64(@room)).abs() <= 1e-12
+  claim if @wet == @room { result == F64(@row) + 1.0 }
+
+  F64(@row) + F64(@wet) / F64(@room)
+}
 
 // How much of these cells is under the surface.
 pub fn Surface.submerged(self, cells: [Cell]) -> F64 {
-  cells.sum(cell => (@height() - F64(cell.y)).clamp(0.0, 1.0))
+  // That's what is drawn under water, to within rounding. No pitcher has 10,000 cells.
+  spec drawn = count_in(cells, @row) * (@height() - F64(@row)) + F64(cells.count(it => it.y < @row))
+  claim if cells.size <= 10_000 { (result - drawn).abs() <= 1e-6 }
+  claim (result == 0.0) == every cell in cells { cell.y > @row }
+
+  crossed = cells.count(cell => cell.y == @row)
+  F64(cells.count(cell => cell.y < @row)) + F64(crossed) * (F64(@wet) / F64(@room))
+}
+
+// How much of these cells is above the surface.
+pub fn Surface.dry(self, cells: [Cell]) -> F64 {
+  // That's what is drawn above the water, and rounding never makes it negative.
+  spec drawn =
+    count_in(cells, @row) * (F64(@row) + 1.0 - @height()) + F64(cells.count(it => it.y > @row))
+  claim if cells.size <= 10_000 { (result - drawn).abs() <= 1e-6 }
+  claim result >= 0.0
+
+  crossed = cells.count(cell => cell.y == @row)
+  F64(cells.count(cell => cell.y > @row)) + F64(crossed) * (F64(@room - @wet) / F64(@room))
+}
+
+spec fn count_in(cells: [Cell], row: Int) -> F64 { F64(cells.count(cell => cell.y == row)) }
+
+// Whether the water went from `before` to `after` as it should when these cells of stone went in:
+// up if any of them was under it, and nowhere if none was.
+pub spec fn is_lifted_by(stone: [Cell], before: Surface, after: Surface) -> Bool {
+  if any cell in stone { cell.y <= before.row } { is_lower(before, after) } else { after == before }
 }
 
 spec fn is_lower(a: Surface, b: Surface) -> Bool {

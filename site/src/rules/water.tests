@@ -41,4 +41,5 @@ test "the water reaches a height only once the row below it is full" {
 
 test "a cell that the surface crosses is partly submerged" {
   expect Surface { row: 1, wet: 1, room: 4 }.submerged(column(1, 0, 4)) == 1.25
+  expect Surface { row: 1, wet: 1, room: 4 }.dry(column(1, 0, 4)) == 2.75
 }
