@@ -70,4 +70,4 @@ Nothing checks how the sounds sound, or how the animations move.
 | pointing.stet, controls.stet | The pointer, the buttons and the keys |
 | app.stet and the rest | The views |
 
-It uses Stet's look, icons, dialogs, tooltips, shortcuts, extra/gestures and extra/undo. It leaves out toasts, since its one line of news has to stay beside the buttons and not cover the pitcher.
+It uses Stet's look, icons, dialogs, tooltips, shortcuts and extra/gestures. It leaves out toasts, since its one line of news has to stay beside the buttons and not cover the pitcher. It leaves out extra/undo, which swaps in a whole earlier game, so that no claim could say what Undo keeps.

@@ -1,7 +1,6 @@
 // The game on the screen, and all that the player can do to it.
 import router
 import storage
-import extra/undo
 import ./rules/advice
 import ./rules/carry { Move }
 import ./rules/game { Game }
@@ -31,9 +30,6 @@ pub var hinted: Seat? = none
 // How far the last stone sank. It's none unless that stone has just been let go.
 pub var fall: Int? = none
 
-// The game as it was before each stone went in.
-var history = undo.History<Game>.new()
-
 // The cell that a pointer is pulling the stone toward, and the slides that it has yet to make.
 var pull: Cell? = none
 var path: List<Move> = []
@@ -62,12 +58,7 @@ fn start(level: Level, seats: [Seat]) {
   router.replace("?pitcher={level.number}")
   @level = level
   @game = Game(level.puzzle)
-  @history.clear()
-  for seat in seats {
-    next = route.seated(@game, seat) else break
-    @history.record(replace(edit @game, next))
-  }
-
+  for seat in seats { @game = route.seated(@game, seat) else break }
   take_stock(words.news_of_seating(@game))
 }
 
@@ -128,12 +119,9 @@ pub fn move(how: Move) {
 pub fn let_go() {
   stone = @held else return
   catch_up()
-  var before = copy @game
+  rows = (@game.beak?.pose.at.y else 0) - (@game.landing()?.pose.at.y else 0)
   if not @game.let_go() { return refuse(:would_stick_out(stone)) }
 
-  rows = (before.beak?.pose.at.y else 0) - (before.landing()?.pose.at.y else 0)
-  before.put_back()
-  @history.record(before)
   take_stock(words.news_of_seating(@game))
   @fall = rows
   save()
@@ -150,7 +138,7 @@ fn refuse(why: News) {
 // A seated stone never moves, so this winds the whole game back to before it was picked up.
 pub fn undo_seat() {
   stone = @game.seated.last()?.stone else return
-  @history.undo(edit @game)
+  @game.undo()
   take_stock(:put_back(stone))
   save()
 }

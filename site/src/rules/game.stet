@@ -34,6 +34,17 @@ pub type Game {
   // There's room for the water, whatever goes in next.
   claim @puzzle.water + @bank.sum(stone => stone.bulk()) + (@beak?.stone.bulk() else 0)
     <= @space.open.size
+  claim @bank.sum(stone => stone.bulk()) + (@beak?.stone.bulk() else 0) + bulk_of(@seated)
+    == @puzzle.stones.sum(stone => stone.bulk())
+  // Nothing that's done to a game shifts a seated stone, and only `undo` takes one out.
+  claim every method {
+    identical(@puzzle, old @puzzle) and every i in 0..min(@seated.size, old @seated.size) {
+      identical(@seated[i], (old @seated)[i])
+    }
+  }
+  claim every method except [undo] { @seated.size >= old @seated.size }
+
+spec fn bulk_of(stones: [Carry]) -> Int { stones.sum(it => it.stone.bulk()) }
 
 spec fn is_covered(cell: Cell, stones: [Carry]) -> Bool {
   any stone in stones { stone.cells().has(cell) }
@@ -44,13 +55,17 @@ spec fn is_in_beak(cell: Cell, beak: Carry?) -> Bool {
 }
 
 spec fn is_left_by(space: Space, pitcher: Space, stones: [Carry]) -> Bool {
-  space.rim == pitcher.rim and space.mouth == pitcher.mouth and every cell: Cell {
-    space.open.has(cell) == (pitcher.open.has(cell) and not is_covered(cell, stones))
-  }
+  space.rim == pitcher.rim
+    and space.mouth == pitcher.mouth
+    and space.open.size + bulk_of(stones) >= pitcher.open.size
+    and every cell: Cell {
+      space.open.has(cell) == (pitcher.open.has(cell) and not is_covered(cell, stones))
+    }
 }
 
 pub fn Game.new(puzzle: Puzzle) -> Game {
   claim identical(result.puzzle, puzzle) and result.bank == puzzle.stones
+  claim result.beak is none and result.seated.is_empty()
 
   Game { puzzle, bank: puzzle.stones, beak: none, seated: [], space: puzzle.pitcher }
 }
@@ -140,6 +155,21 @@ pub fn Game.let_go(edit self) -> Bool {
   prove every i in 0..old @seated.size { identical(@seated[..i], (old @seated)[..i]) }
   prove identical(@seated[..@seated.size - 1], old @seated)
   true
+}
+
+// Winds the game back to before the last seated stone was picked up, if there is one.
+pub fn Game.undo(edit self) {
+  claim if old @seated.is_empty() {
+    identical(self, old self)
+  } else {
+    @beak is none and identical(@seated, (old @seated)[..old @seated.size - 1])
+  }
+
+  if @seated.is_empty() { return }
+  @put_back()
+  last = @seated.remove(@seated.size - 1)
+  @space = last.space
+  @bank.push(last.stone)
 }
 
 spec fn is_pitcher_unchanged(game: Game, before: Game) -> Bool {

@@ -60,8 +60,20 @@ test "the beak holds one stone, and a seated stone can't be picked up" {
   expect not game.pick_up(:pip) and not game.pick_up(:whale)
 }
 
+test "an undone stone goes back on the bank with the one in the beak, and gives its room back" {
+  var game = new_game()
+  expect game.pick_up(:pip) and game.let_go()
+  before = copy game
+  expect game.pick_up(:loaf)
+  game.slide(:left, 1)
+  expect game.let_go() and game.pick_up(:twig)
+  game.undo()
+  expect game.seats() == before.seats() and game.space == before.space and game.beak is none
+  expect Set.of(game.bank) == Set.of(before.bank)
+}
+
 type Choice = Int where 0 <= it < 4
-type Step = pick_up(Choice) | put_back | move(Move) | lower(Choice) | let_go
+type Step = pick_up(Choice) | put_back | move(Move) | lower(Choice) | let_go | undo
 
 // This measures the water as it's drawn, by its height, and reads the clay from the drawing.
 fn water_under_surface(game: Game) -> F64 {
@@ -90,6 +102,7 @@ test "whatever the crow does, the water is all there and every stone rests on so
       :move(move) => _ = game.move(move)
       :lower(choice) => for _ in 0..6 + choice { _ = game.move(:slide(:down)) }
       :let_go => _ = game.let_go()
+      :undo => game.undo()
     }
 
     expect (water_under_surface(game) - 4.0).abs() < 0.000001
