@@ -37,6 +37,11 @@ var path: List<Move> = []
 pub live is_over = @verdict != :thirsty
 pub live held: Stone? = @game.beak?.stone
 
+// Whatever replaces or changes the game has to bring these along.
+tested claim @game.puzzle == @level.puzzle
+tested claim @verdict == outlook.verdict(@game)
+tested claim if @held is none { @path.is_empty() and @pull is none }
+
 // The address may name a pitcher. The last game is taken up again, unless it names another.
 task resume {
   latest = copy @progress.latest
@@ -57,8 +62,7 @@ fn save() {
 fn start(level: Level, seats: [Seat]) {
   router.replace("?pitcher={level.number}")
   @level = level
-  @game = Game(level.puzzle)
-  for seat in seats { @game = route.seated(@game, seat) else break }
+  @game = route.replayed(level.puzzle, seats)
   take_stock(words.news_of_seating(@game))
 }
 

@@ -62,6 +62,28 @@ test "a game is taken up again after a reload, and can still be undone" {
   expect gauge(tab) == ["7 squares", "1", "3"]
 }
 
+test "the stones that remain are drawn where they were seated, after Undo and after a reload" {
+  set_time_limit(120s)
+  tab = open_tab("/")
+  pick(tab, "pip")
+  keys(tab, ">.")
+  player.seat_boot(tab)
+  player.seat_loaf(tab)
+  pick(tab, "bean")
+  keys(tab, "<.")
+  expect whereabouts(tab, "bean") == [0, 0, 1]
+  seats = [(4.0, 5.0, 0.0), (3.0, 0.0, 0.0), (1.0, 1.0, 0.0)]
+  for step in ["undo", "reload"] {
+    if step == "undo" { tab.click("Undo") } else { tab.reload() }
+    expect ["pip", "boot", "loaf"].map(stone => player.pose(tab, stone)) == seats
+    expect whereabouts(tab, "bean") == [1, 0, 0]
+  }
+
+  tab.click("Start over")
+  keys(tab, "u")
+  expect tab.count(css("#scene .pebble")) == 0 and tab.count(css(".bank .pebble")) == 5
+}
+
 test "a link opens its own pitcher, and a bad one opens the first" {
   set_time_limit(120s)
   tab = open_tab("/")

@@ -176,7 +176,14 @@ spec fn is_pitcher_unchanged(game: Game, before: Game) -> Bool {
   identical(game.puzzle, before.puzzle) and identical(game.seated, before.seated)
 }
 
-pub fn Game.seats(self) -> List<Seat> { @seated.map(it => Seat { stone: it.stone, pose: it.pose }) }
+pub fn Game.seats(self) -> List<Seat> {
+  claim result.size == @seated.size
+  claim every i, seat in result {
+    seat.stone == @seated[i].stone and seat.pose == @seated[i].pose
+  }
+
+  @seated.map(it => Seat { stone: it.stone, pose: it.pose })
+}
 
 // The room that's left for the water. A stone takes up room while it's still in the beak, too.
 pub fn Game.room(self) -> Space {

@@ -17,13 +17,27 @@ pub Progress is Json
 pub fn Progress.best(self, pitcher: Int) -> Game? {
   claim if result is some(game) { game.is_won() }
 
+  // Its stones are where a saved win at that pitcher had them.
+  claim if result is some(game) {
+    any win in @wins { win.pitcher == pitcher and route.follows(game, win.seats) }
+  }
+
   win = try @wins.first_where(attempt => attempt.pitcher == pitcher)
   level = try levels.on_shelf(pitcher)
-  game = try route.all_seated(Game(level.puzzle), win.seats)
-  if game.is_won() { game } else { none }
+  game = route.replayed(level.puzzle, win.seats)
+  if game.seated.size == win.seats.size and game.is_won() { game } else { none }
 }
 
 pub fn Progress.record(edit self, pitcher: Int, game: Game) {
+  claim @latest.pitcher == pitcher and @latest.seats == game.seats()
+
+  // Playing one pitcher never costs a win at another, and only a win replaces a win.
+  claim every win in old @wins {
+    if win.pitcher != pitcher { @wins.has(win) }
+  }
+
+  claim if not game.is_won() { @wins == old @wins }
+
   @latest = Attempt { pitcher, seats: game.seats() }
   if not game.is_won() or levels.on_shelf(pitcher) is none { return }
   if @best(pitcher) is some(best) and best.seated.size < game.seated.size { return }

@@ -3,7 +3,7 @@
 import ./carry { Carry, Move }
 import ./game { Game }
 import ./grid { Cell }
-import ./puzzle { Seat }
+import ./puzzle { Puzzle, Seat }
 import ./space { Space }
 import ./stones { Pose, Stone }
 
@@ -60,6 +60,15 @@ pub fn toward(stone: Carry, target: Cell) -> List<Move> {
 // The game after a stone is carried from the bank to a seat, or none if it can't get there and
 // stay.
 pub fn seated(game: Game, seat: Seat) -> Game? {
+  // The stones that were in the pitcher stay where they are, and the new one is in that seat.
+  claim if result is some(next) {
+    identical(next.puzzle, game.puzzle)
+      and next.beak is none
+      and next.seated.size == game.seated.size + 1
+      and identical(next.seated[..game.seated.size], game.seated)
+      and is_in_seat(next.seated[game.seated.size], seat)
+  }
+
   if not game.space.open.has(seat.pose.at) { return none }
   var next = copy game
   next.put_back()
@@ -68,8 +77,40 @@ pub fn seated(game: Game, seat: Seat) -> Game? {
   cells = seat.cells()
   found = explore(try next.beak, all_moves)
   end = try found.find_where(it => Seat { stone: seat.stone, pose: it.pose }.covers_just(cells))
-  for move in moves_to(found, end) { _ = next.move(move) }
+  for move in moves_to(found, end) {
+    invariant identical(next.puzzle, game.puzzle) and identical(next.seated, game.seated)
+    invariant next.beak?.stone == seat.stone
+
+    _ = next.move(move)
+  }
+
   if seat.covers_just((try next.landing()).cells()) and next.let_go() { next } else { none }
+}
+
+// A stone always covers the same number of cells, so this leaves it no others.
+pub spec fn is_in_seat(stone: Carry, seat: Seat) -> Bool {
+  stone.stone == seat.stone and every cell in seat.cells() { stone.cells().has(cell) }
+}
+
+// Whether the stones in the pitcher are in the first of these seats, in the same order.
+pub spec fn follows(game: Game, seats: [Seat]) -> Bool {
+  game.seated.size <= seats.size and every i, stone in game.seated { is_in_seat(stone, seats[i]) }
+}
+
+// A new game, played as far as the first of these seats that a stone can't get to.
+pub fn replayed(puzzle: Puzzle, seats: [Seat]) -> Game {
+  claim identical(result.puzzle, puzzle) and result.beak is none and follows(result, seats)
+  claim if result.seated.size < seats.size { seated(result, seats[result.seated.size]) is none }
+
+  var game = Game(puzzle)
+  for done, seat in seats {
+    invariant identical(game.puzzle, puzzle) and game.beak is none
+    invariant game.seated.size == done and follows(game, seats)
+
+    game = seated(game, seat) else break
+  }
+
+  game
 }
 
 pub fn all_seated(game: Game, seats: [Seat]) -> Game? {

@@ -1,3 +1,5 @@
+import ./levels
+
 // The neck bends to the left, and a chamber on the right is cut off from it by clay.
 const bent = """
   ###..###
@@ -43,4 +45,35 @@ test "a stone can't pass one that's already seated" {
   expect seated(Game(jar), lid) is not none
   expect seated(Game(jar), seat(:pip, 1, 0)) is not none
   expect all_seated(Game(jar), [lid, seat(:pip, 1, 0)]) is none
+}
+
+test "a replay stops at the first seat that can't be taken, though a later one could be" {
+  seats = [seat(:bean, 1, 0), seat(:twig, 6, 3), seat(:loaf, 3, 5)]
+  expect replayed(new_game().puzzle, seats).seats() == seats[..1]
+  expect replayed(new_game().puzzle, [seats[0], seats[2]]).seated.size == 2
+}
+
+// A stone is turned in the sky, led toward a cell, jiggled there and let go.
+data Drop { which: u8, turns: u8, x: u8, y: u8, jiggles: [Move; 3] }
+
+fn cells_of(game: Game) -> List<(Stone, Set<Cell>)> {
+  game.seated.map(it => (it.stone, Set.of(it.cells())))
+}
+
+// The claims say where a replayed stone goes, but not that the search always finds the way there.
+test "any game that was really played is replayed in full" (pitcher: u8, drops: [Drop; 5]) {
+  set_time_limit(120s)
+  puzzle = levels.all[Int(pitcher) % levels.all.size].puzzle
+  var game = Game(puzzle)
+  for drop in drops {
+    game.put_back()
+    if not game.pick_up(game.bank[Int(drop.which) % game.bank.size]) { break }
+    for _ in 0..drop.turns % 7 { _ = game.move(:turn(:right)) }
+    held = game.beak else panic("the stone was picked up")
+    target = Cell { x: Int(drop.x) % 12, y: Int(drop.y) % 8 }
+    for move in toward(held, target) + drop.jiggles { _ = game.move(move) }
+    _ = game.let_go()
+  }
+
+  expect cells_of(replayed(puzzle, game.seats())) == cells_of(game)
 }
