@@ -34,8 +34,18 @@ pub type Game {
   // There's room for the water, whatever goes in next.
   claim @puzzle.water + @bank.sum(stone => stone.bulk()) + (@beak?.stone.bulk() else 0)
     <= @space.open.size
+  // The seated stones take no more room than their bulk, and that held as each went in.
+  claim has_lost_at_most(@space, @puzzle.pitcher, bulk_of(@seated))
+  claim every i, stone in @seated {
+    has_lost_at_most(stone.space, @puzzle.pitcher, bulk_of(@seated[..i]))
+  }
+  // No bulk is gained or lost as the stones go from place to place.
   claim @bank.sum(stone => stone.bulk()) + (@beak?.stone.bulk() else 0) + bulk_of(@seated)
     == @puzzle.stones.sum(stone => stone.bulk())
+  claim @bank.sum(stone => stone.bulk_over(@puzzle.allowance))
+      + (@beak?.stone.bulk_over(@puzzle.allowance) else 0)
+      + @seated.sum(it => it.stone.bulk_over(@puzzle.allowance))
+    == @puzzle.stones.sum(stone => stone.bulk_over(@puzzle.allowance))
   // Nothing that's done to a game shifts a seated stone, and only `undo` takes one out.
   claim every method {
     identical(@puzzle, old @puzzle) and every i in 0..min(@seated.size, old @seated.size) {
@@ -55,12 +65,14 @@ spec fn is_in_beak(cell: Cell, beak: Carry?) -> Bool {
 }
 
 spec fn is_left_by(space: Space, pitcher: Space, stones: [Carry]) -> Bool {
-  space.rim == pitcher.rim
-    and space.mouth == pitcher.mouth
-    and space.open.size + bulk_of(stones) >= pitcher.open.size
-    and every cell: Cell {
-      space.open.has(cell) == (pitcher.open.has(cell) and not is_covered(cell, stones))
-    }
+  space.rim == pitcher.rim and space.mouth == pitcher.mouth and every cell: Cell {
+    space.open.has(cell) == (pitcher.open.has(cell) and not is_covered(cell, stones))
+  }
+}
+
+spec fn has_lost_at_most(space: Space, pitcher: Space, bulk: Int) -> Bool {
+  space.open.size + bulk >= pitcher.open.size
+    and every row: Int { space.room_below(row) + bulk >= pitcher.room_below(row) }
 }
 
 pub fn Game.new(puzzle: Puzzle) -> Game {
@@ -224,4 +236,15 @@ pub fn Game.is_won(self) -> Bool {
   claim if @beak is none and @space.room_below(@puzzle.mark) < @puzzle.water { result }
 
   @beak is none and @surface().reaches(@puzzle.mark)
+}
+
+// "Fewest possible" is true: no win has fewer stones than the plan.
+pub proof fn no_win_is_shorter(game: Game) {
+  claim if game.is_won() { game.seated.size >= game.puzzle.plan.size }
+
+  bulk_is_within_allowance(game.seated, game.puzzle.allowance)
+}
+
+proof fn bulk_is_within_allowance(stones: [Carry], allowance: Size) {
+  claim bulk_of(stones) <= stones.size * allowance + stones.sum(it => it.stone.bulk_over(allowance))
 }

@@ -7,18 +7,27 @@ import ./stones { Pose, Stone }
 pub data Seat { stone: Stone, pose: Pose }
 
 // The crow can drink once the water is `mark` rows deep. `plan` is one way to raise it that far,
-// in the order that the stones go in.
+// in the order that the stones go in. `allowance` is only for showing that no way is shorter.
 pub type Puzzle {
   pub readonly pitcher: Space,
   pub readonly mark: Span,
   pub readonly water: Size,
   pub readonly stones: List<Stone>,
   pub readonly plan: List<Seat>,
+  pub readonly allowance: Size,
 }
   claim every cell in @pitcher.open { 0 <= cell.y < @pitcher.rim }
   claim every stone in @stones { @stones.count(other => other == stone) == 1 }
   // The pitcher has room for the water and every stone at once, so nothing can ever spill.
   claim 0 < @water and @water + @stones.sum(stone => stone.bulk()) <= @pitcher.open.size
+  // With one stone fewer than the plan has, even the largest couldn't fill the air under the mark.
+  claim most_bulk(@stones, @plan.size - 1, @allowance) < @pitcher.room_below(@mark) - @water
+
+// No `count` of these stones have more bulk than this, whatever the allowance, since each has at
+// most the allowance and its own bulk over that. It's exact if that's the bulk of the next largest.
+pub spec fn most_bulk(stones: [Stone], count: Int, allowance: Size) -> Int {
+  count * allowance + stones.sum(stone => stone.bulk_over(allowance))
+}
 
 // This is none if the puzzle would break one of the claims above.
 pub fn checked(pitcher: Space, mark: Span, water: Size, plan: [Seat], spares: [Stone]) -> Puzzle? {
@@ -27,7 +36,12 @@ pub fn checked(pitcher: Space, mark: Span, water: Size, plan: [Seat], spares: [S
   if not pitcher.open.all(cell => 0 <= cell.y < pitcher.rim) { return none }
   if not stones.all(stone => stones.count(other => other == stone) == 1) { return none }
   if water == 0 or water + stones.sum(stone => stone.bulk()) > pitcher.open.size { return none }
-  Puzzle { pitcher, mark, water, stones, plan }
+
+  bulks = stones.map(stone => stone.bulk()).sorted().reversed()
+  allowance = try bulks.get(plan.size - 1)
+  most = (plan.size - 1) * allowance + stones.sum(stone => stone.bulk_over(allowance))
+  if most >= pitcher.room_below(mark) - water { return none }
+  Puzzle { pitcher, mark, water, stones, plan, allowance }
 }
 
 // Reads a puzzle from a drawing of the finished pitcher. "#" is clay, "~" is water, "." is the air

@@ -23,3 +23,9 @@ test "a puzzle is refused if it has a stone twice, a misdrawn stone or no water"
   expect drawn(cup.replace("e", "t"), "t", "") is none
   expect drawn(cup.replace("~", "."), "e", "") is none
 }
+
+test "a puzzle is refused if a spare stone might win it with fewer than its plan" {
+  tall = "#..#\n#..#\n#..#\n#i~#\n#bb#"
+  expect drawn(tall, "bi", "") is not none
+  expect drawn(tall, "bi", "e") is none
+}

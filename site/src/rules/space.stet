@@ -32,6 +32,7 @@ pub fn Space.without(self, taken: [Cell]) -> Space {
 
   claim result.open.size >= @open.size - taken.size
   claim every row: Int { result.room_below(row) <= @room_below(row) }
+  claim every row: Int { result.room_below(row) >= @room_below(row) - taken.size }
   claim every row: Int {
     (result.room_below(row) < @room_below(row))
       == any cell in taken { cell.y < row and @open.has(cell) }

@@ -51,6 +51,8 @@ fn read_sketch(sketch: Str) -> List<Offset> {
 // How many cells the stone covers.
 pub fn Stone.bulk(self) -> Size { shapes[Int(self)].size }
 
+pub fn Stone.bulk_over(self, allowance: Size) -> Size { max(@bulk() - allowance, 0) }
+
 // Where a stone is held, and how many quarter turns to the left it has been given. The turns don't
 // wrap round at four, so that a picture can follow them the way they were made.
 pub data Pose { at: Cell, turns: Int = 0 }
