@@ -20,16 +20,19 @@ fn level(
   }
 }
 
-const last_number = 999_999
+pub const last_number = 999_999
 
 // The numbers after the shelf's are pitchers from the potter's wheel. Any other gives the first.
 pub fn numbered(number: Int) -> Level {
+  claim all.has(result) or (result.number == number and potter.plan_wins(result.puzzle))
+
   if number <= all.size or number > last_number { return on_shelf(number) else all[0] }
+  thrown = potter.throw(number) else return all[0]
   Level {
     number,
     name: "Pitcher No. {number}",
     story: "It's fresh from the potter's wheel. The link to this page gives a friend the same one.",
-    puzzle: potter.throw(number),
+    puzzle: thrown,
   }
 }
 

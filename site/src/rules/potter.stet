@@ -22,12 +22,31 @@ const loosest = 28
 // How many stones are weighed against each other for each seat.
 const handful = 3
 
-pub fn throw(seed: Int) -> Puzzle {
+// How many pitchers the potter tries before giving up. slow/wheel.stet shows that it's enough.
+const patience = 200
+
+pub fn throw(seed: Int, tries: Int = patience) -> Puzzle? {
+  claim if result is some(puzzle) { plan_wins(puzzle) }
+
   var rng = random.new(seed)
-  loop {
+  for _ in 0..tries {
     pitcher = shape(edit rng)
-    if packed(pitcher, edit rng) is some(puzzle) { return puzzle }
+    if packed(pitcher, edit rng) is some(puzzle) and passes_trial(puzzle) { return puzzle }
   }
+
+  none
+}
+
+// Whether the crow drinks when the whole plan is played by the rules.
+pub spec fn plan_wins(puzzle: Puzzle) -> Bool {
+  game = route.replayed(puzzle, puzzle.plan)
+  game.is_won() and game.seated.size == puzzle.plan.size
+}
+
+// The packing only proposes a puzzle. It has to be won in a real game before anyone is offered it.
+fn passes_trial(puzzle: Puzzle) -> Bool {
+  trial = route.replayed(puzzle, puzzle.plan)
+  trial.seated.size == puzzle.plan.size and trial.is_won()
 }
 
 // Each row is one run of cells that overlaps the row above, so the water is always one pool.
