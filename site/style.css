@@ -28,21 +28,40 @@ h2, h3 { font-family: var(--font-heading); }
     "masthead stage tools" auto
     "brief stage panel" minmax(0, 1fr)
     "ground ground ground" auto
-    / minmax(15rem, 1fr) minmax(0, 2.1fr) minmax(17rem, 1fr);
+    / minmax(15rem, 1fr) minmax(0, 2.1fr) minmax(19.5rem, 1fr);
   height: 100dvh;
   min-height: 34rem;
   overflow: hidden;
+  position: relative;
+  isolation: isolate;
   color: var(--ink);
 }
 
 .backdrop {
   grid-area: 1 / 1 / 3 / -1;
-  --sun: 33% 19%;
+  z-index: -1;
   min-height: 0;
   padding-top: 22dvh;
-  background:
-    radial-gradient(circle at var(--sun), light-dark(#fffdf2, #f7ecd0) 0 4.5vmin, light-dark(#fffdf288, #f7ecd030) 4.7vmin, transparent 20vmin),
-    linear-gradient(light-dark(#bfdfe2, #383a6b), light-dark(#fbefd0, #86607c) 48%, light-dark(#fbe0b0, #d99175) 75%);
+  background: linear-gradient(light-dark(#bfdfe2, #383a6b), light-dark(#fbefd0, #86607c) 48%, light-dark(#fbe0b0, #d99175) 75%);
+}
+
+/* It keeps to the pitcher's part of the grid, since words can't be read against the moon. */
+.sun {
+  grid-area: stage;
+  position: absolute;
+  left: max(18%, 5vmin + 1rem);
+  top: 19%;
+  z-index: -1;
+  width: 9vmin;
+  height: 9vmin;
+  translate: -50% -50%;
+}
+
+.sun::before {
+  content: "";
+  position: absolute;
+  inset: -15.5vmin;
+  background: radial-gradient(circle, light-dark(#fffdf2, #f7ecd0) 0 4.5vmin, light-dark(#fffdf288, #f7ecd030) 4.7vmin, transparent 20vmin);
 }
 
 .masthead { grid-area: masthead; padding: 1.5rem 0 0 2rem; }
@@ -65,6 +84,7 @@ h2, h3 { font-family: var(--font-heading); }
   place-self: end start;
   z-index: 2;
   display: grid;
+  grid-template-columns: minmax(0, 1fr);
   gap: 0.8rem;
   width: min(100% - 1.5rem, 21rem);
   margin-bottom: 1.5rem;
@@ -103,7 +123,8 @@ h2, h3 { font-family: var(--font-heading); }
       / minmax(0, 1fr) auto;
   }
 
-  .backdrop { grid-area: 1 / 1 / 4 / -1; padding-top: 38dvh; --sun: 12% 44%; }
+  .backdrop { grid-area: 1 / 1 / 4 / -1; padding-top: 38dvh; }
+  .sun { left: 12%; top: max(32%, 5vmin + 0.5rem); }
   .masthead { align-self: center; padding: 0.4rem 0 0 1rem; }
   .masthead h1 { font-size: 1rem; }
   .tools { padding: 0.4rem 0.6rem 0 0; }
@@ -125,7 +146,7 @@ h2, h3 { font-family: var(--font-heading); }
     grid-template:
       "brief stage tools" auto
       "ground stage panel" minmax(0, 1fr)
-      / minmax(0, 1fr) minmax(0, 1.1fr) minmax(16rem, 1fr);
+      / minmax(11rem, 1fr) minmax(0, 1.1fr) minmax(16rem, 1fr);
     min-height: 20rem;
   }
 

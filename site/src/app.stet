@@ -14,7 +14,7 @@ import ./words
 
 view Page() {
   <main class="game" on.keydown={controls.press(event)}>
-    <div class="backdrop"><Landscape/></div>
+    <div class="backdrop"><div class="sun"></div><Landscape/></div>
     <header class="masthead"><h1>"The Crow's Pitcher"</h1></header>
     <Tools/>
     <Brief/>

@@ -1,0 +1,84 @@
+// Whether the page fits its window. These run in Chromium, with the biggest pitcher.
+import test_tabs { BoundingBox, BrowserTab, css, open_tab, wait }
+import ./player { keys, pick }
+
+with test_tabs
+
+// Common screens, and the windows on each side of where the layout changes.
+const windows: List<(Int, Int)> = [
+  (320, 568), (360, 640), (390, 800), (820, 1100), (896, 544),
+  (568, 320), (667, 375), (740, 360), (844, 390), (932, 430), (1280, 480),
+  (897, 544), (900, 1200), (1024, 768), (1100, 700), (1280, 720), (1920, 1080),
+]
+
+const words = ".masthead h1, .brief h2, .story, .gauge dt, .gauge dd"
+const in_panel = ".panel :is(.news:not(.sr-only), button, h3, .verdict p, .feathers, dt, dd)"
+
+fn is_inside(box: BoundingBox, outer: BoundingBox) -> Bool {
+  outer.x <= box.x
+    and box.x + box.width <= outer.x + outer.width
+    and outer.y <= box.y
+    and box.y + box.height <= outer.y + outer.height
+}
+
+fn faults_at(tab: BrowserTab, width: Int, height: Int) -> List<Text> {
+  tab.resize(width, height)
+  window = BoundingBox { x: 0.0, y: 0.0, width: F64(width), height: F64(height) }
+  panel = tab.bounding_box(css(".panel"))
+  var faults = List<Text>()
+  if not tab.bounding_boxes(css(in_panel)).all(box => is_inside(box, panel))
+      or tab.overflows_horizontally(css(".panel, .panel button")) {
+    faults.push("something sticks out of the panel")
+  }
+
+  var earlier = List<(Text, List<BoundingBox>)>()
+  for part in [".panel", "#scene .clay", ".tools > button", ".bank button", words] {
+    // A phone hides the bank once the game is over.
+    if not tab.is_visible(css(part)) { continue }
+    boxes = tab.bounding_boxes(css(part))
+    if not boxes.all(box => is_inside(box, window)) { faults.push("{part} is off the screen") }
+    for (other, others) in earlier {
+      if any_overlap(boxes, others) { faults.push("{part} overlaps {other}") }
+    }
+
+    earlier.push((part, boxes))
+  }
+
+  // In dark mode it's the moon, which is as pale as the words.
+  if any_overlap(tab.bounding_boxes(css(".sun")), tab.bounding_boxes(css(words))) {
+    faults.push("the sun is behind the words")
+  }
+
+  faults.map(fault => "{width} by {height}: {fault}")
+}
+
+fn any_overlap(boxes: [BoundingBox], others: [BoundingBox]) -> Bool {
+  boxes.any(box => others.any(other => box.overlaps(other)))
+}
+
+fn faults(tab: BrowserTab) -> List<Text> {
+  wait(1s)
+  windows.flat_map(((width, height)) => faults_at(tab, width, height))
+}
+
+test "everything fits while a stone is in the beak, which has the longest news" {
+  set_time_limit(120s)
+  tab = open_tab("/?pitcher=12")
+  pick(tab, "hammer")
+  expect faults(tab) == []
+}
+
+test "everything fits once the game is won" {
+  set_time_limit(120s)
+  tab = player.resumed(12, 9)
+  expect tab.is_visible("She drinks!") and faults(tab) == []
+}
+
+test "everything fits once the game is lost, in dark mode" {
+  set_time_limit(120s)
+  tab = open_tab("/?pitcher=12")
+  tab.set_dark_mode(true)
+  pick(tab, "brick")
+  keys(tab, ".")
+  expect tab.is_visible("Still thirsty") and faults(tab) == []
+}
