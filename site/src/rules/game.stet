@@ -53,6 +53,16 @@ pub type Game {
     }
   }
   claim every method except [undo] { @seated.size >= old @seated.size }
+  // Once there's too little stone, only `undo` mends that.
+  claim every method except [undo] {
+    if old @has_too_little_stone() { @has_too_little_stone() }
+  }
+
+// Whether there'd be air under the mark even if all of every loose stone went there.
+pub spec fn Game.has_too_little_stone(self) -> Bool {
+  @puzzle.water + @bank.sum(stone => stone.bulk()) + (@beak?.stone.bulk() else 0)
+    < @space.room_below(@puzzle.mark)
+}
 
 spec fn bulk_of(stones: [Carry]) -> Int { stones.sum(it => it.stone.bulk()) }
 
@@ -234,6 +244,7 @@ pub fn Game.is_won(self) -> Bool {
   // She never drinks while there's air under the mark, and always can once water has passed it.
   claim if result { @space.room_below(@puzzle.mark) <= @puzzle.water }
   claim if @beak is none and @space.room_below(@puzzle.mark) < @puzzle.water { result }
+  claim if @has_too_little_stone() { not result }
 
   @beak is none and @surface().reaches(@puzzle.mark)
 }

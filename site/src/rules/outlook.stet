@@ -13,6 +13,10 @@ pub fn shortfall(game: Game) -> Int {
   claim (result == 0) == game.surface().reaches(game.puzzle.mark)
   claim if game.beak is none { (result == 0) == game.is_won() }
 
+  // Otherwise it's the room under the mark that the water leaves, or 1 if there's none.
+  spec air = game.room().room_below(game.puzzle.mark) - game.puzzle.water
+  claim if air > 0 { result == air } else { 0 <= result <= 1 }
+
   if game.surface().reaches(game.puzzle.mark) { 0 } else { max(air_under_mark(game), 1) }
 }
 
@@ -35,6 +39,8 @@ pub fn verdict(game: Game) -> Verdict {
   claim (result == :plugged)
     == (game.space.room_below(game.puzzle.mark) == game.puzzle.water
       and game.space.room_below(game.puzzle.mark - 1) == game.puzzle.water)
+
+  claim (result == :too_little_stone) == game.has_too_little_stone()
 
   var settled = copy game
   settled.put_back()
