@@ -79,7 +79,6 @@ pub fn Carry.sink(edit self) {
   claim (old self).sinks_to(@pose)
 
   while @move(:slide(:down)) {
-    invariant @stone == old @stone and identical(@space, old @space)
     invariant (old self).can_drop_to(@pose)
   }
 }

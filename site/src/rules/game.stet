@@ -174,8 +174,15 @@ pub fn Game.let_go(edit self) -> Bool {
   @space = @space.without(stone.cells())
   @seated.push(stone)
   @beak = none
-  prove every i in 0..old @seated.size { identical(@seated[..i], (old @seated)[..i]) }
-  prove identical(@seated[..@seated.size - 1], old @seated)
+
+  // Each stone still has the same ones before it. The proof is slow without this.
+  prove every i, each_stone in @seated {
+    is_left_by(each_stone.space, @puzzle.pitcher, @seated[..i])
+  } by {
+    prove identical(@seated[..i], (old @seated)[..i])
+    cases i == old @seated.size
+  }
+
   true
 }
 

@@ -75,7 +75,6 @@ pub fn Cell.swing(self, pivot: Cell, turn: Turn) -> List<Cell> {
   prove every cell: Cell {
     if cell != self and is_on_arc(cell, self, pivot, turn) { passed.has(cell) }
   } by {
-    prove 0 < steps_between(self, cell) <= passed.size
     arc_never_forks(cell, passed[steps_between(self, cell) - 1], self, pivot, turn)
   }
 

@@ -88,7 +88,6 @@ pub proof fn only_what_is_submerged_lifts(space: Space, water: Int, stone: [Cell
   spec rest = space.without(stone)
   room_grows_upward(space, after.row + 1, before.row)
   room_grows_upward(rest, before.row + 1, after.row)
-  prove rest.room_below(before.row) <= space.room_below(before.row)
   prove is_wet == (rest.room_below(before.row + 1) < space.room_below(before.row + 1))
   prove if not is_wet { rest.room_below(before.row) == space.room_below(before.row) }
 }
