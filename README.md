@@ -30,24 +30,34 @@ A win with the fewest stones possible earns three feathers, and each stone more 
 
 ## The rules, and what's proved
 
-These are proved for every pitcher and any order of play, for calls that return.
+These are proved for every pitcher and any order of play, for calls that return. The proofs are about the rules, and stop where the page calls them or draws their answers.
 
 - **The amount of water never changes.** The room under the surface is always exactly the water that the pitcher began with, and it never spills. That counts a stone that's still in the beak.
-- **Only the submerged part of a stone lifts the water.** A stone that's wholly above the surface changes nothing, and one with any part under it raises it.
-- **A stone reaches a spot only by a clear path from the neck.** It starts above the mouth. Each move is a slide of one square or a quarter turn, and none passes through clay or an earlier stone. Which squares a stone covers, and which it sweeps as it turns, are only tested, though the tests try every swing there is.
+- **Only the submerged part of a stone lifts the water.** Whether it's dipped in the beak or let go, a stone that's wholly above the surface changes nothing, and one with any part under it raises it. The level that's given to the picture is that surface, and the dry stone that's reported is what's above it, each to within a millionth of a square.
+- **A stone reaches a spot only by a clear path from the neck.** It starts above the mouth. Each move is a slide of one square or a quarter turn, and none passes through clay or an earlier stone. A stone keeps the shape of its sketch as it moves. In a turn, each of its squares sweeps every square of its ring about the pivot, from where it starts to where it lands.
+- **A stone moves as it's asked.** A slide goes that way, and a turn goes that way round, about the square that it's held by if there's room. A move is only refused if something is in the way, or if it would take the crow too far from the mouth. A turn is only refused if that's so about every square of the stone.
+- **A stone that's let go drops straight down** to the first thing that holds it up. The crow only keeps hold of it if it would stick out from there.
 - **Every stone is on the bank, in the beak or in the pitcher, exactly once.**
-- **A stone stays where it's seated.** It rests on something, is wholly inside the pitcher, and overlaps no other. Picking up, moving, putting back or letting go of another stone never shifts it.
+- **A stone stays where it's seated.** It rests on something, is wholly inside the pitcher, and overlaps no other. Nothing that's done to a game shifts it. Undo takes out just the last stone, and Start over begins with none.
+- **A resumed game has its stones where they were saved,** in the same order, as far as the first that the search finds no way to seat. That it finds a way for every stone that was really played is only tested.
 - **The crow never drinks while there's air under the line.**
-- **"Still to fill" is 0 exactly when the water is at the line or above.** With her beak empty, that's exactly when she drinks.
-- **A loss is put down to a dry plug exactly when there is one.** The stones on the bank are only blamed while there's air under the line.
+- **"Still to fill" is 0 exactly when the water is at the line or above.** With her beak empty, that's exactly when she drinks. Otherwise it's the air under the line, or 1 if there's none.
+- **No win takes fewer stones than "Fewest possible".**
+- **A loss is put down to a dry plug exactly when there is one.** The stones on the bank are only blamed while there's air under the line. They're called too little exactly when they couldn't fill that air, and that game can't be won without Undo.
+
+These are checked as the page runs, on every call.
+
+- The wheel wins each pitcher with its fewest stones before it offers it. It tries at most 200 for a number, and would then open the first pitcher on the shelf.
+- A saved game or win is played again by the rules as it's read.
 
 These are only tested.
 
-- Each pitcher on the shelf can be won, and not with fewer stones than the page says. So can the wheel's first 30. The wheel makes the rest in the same way, by packing stones along real routes.
-- Hints lead to a win, and a game that's called hopeless can't be won.
-- "Still to fill" is the right number when it isn't 0.
-- The hollows, the dry stone and the feathers are counted rightly.
-- The page draws what the rules say, and its pointer, keys, Undo and saving work. A saved game is played again by the rules as it's read, so it's checked on every load.
+- Each of the twelve pitchers on the shelf can be won with its fewest stones.
+- The wheel never runs out of tries, and its pitchers hold their water in one pool. `stet test` throws a sample. slow/wheel.stet throws all 999,987, and should be run after any change to the wheel or to how stones move.
+- Hints lead to a win. A game that's lost to a plug, or because the stones can't get in, can't be won.
+- The hollows and the feathers are counted rightly, and the best win is the one that's kept.
+- The page draws what the rules say, and its pointer, keys, buttons and saving work. The verdict that it shows is compared with the game's after every step of every page test.
+- The words, the buttons, the bank and the pitcher fit without overlapping, in seventeen windows from 320 by 568 to 1920 by 1080, and the moon is behind no words. That leaves out the dialogs, and the crow, who can hover in front of the figures on a phone.
 
 Nothing checks how the sounds sound, or how the animations move.
 
@@ -64,7 +74,7 @@ Nothing checks how the sounds sound, or how the animations move.
 
 | In site/src | What it has |
 |-|-|
-| rules/ | The rules, with no vars or views. The claims are mostly in carry.stet, water.stet, game.stet and outlook.stet. levels.stet has each pitcher as a drawing, and potter.stet makes more |
+| rules/ | The rules, with no vars or views. The claims are mostly in carry.stet, water.stet, game.stet, route.stet and outlook.stet, and rest on those about shapes in grid.stet and stones.stet. levels.stet has each pitcher as a drawing, and potter.stet makes more |
 | picture/ | The pitcher, the stones, the crow and the country, in SVG |
 | play.stet | The state of the game on the screen |
 | pointing.stet, controls.stet | The pointer, the buttons and the keys |
