@@ -34,7 +34,7 @@ fn faults_at(tab: BrowserTab, width: Int, height: Int) -> List<Text> {
   var earlier = List<(Text, List<BoundingBox>)>()
   for part in [".panel", "#scene .clay", ".tools > button", ".bank button", words] {
     // A phone hides the bank once the game is over.
-    if not tab.is_visible(css(part)) { continue }
+    if part == ".bank button" and not tab.is_visible(css(part)) { continue }
     boxes = tab.bounding_boxes(css(part))
     if not boxes.all(box => is_inside(box, window)) { faults.push("{part} is off the screen") }
     for (other, others) in earlier {
