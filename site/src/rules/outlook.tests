@@ -86,6 +86,29 @@ test "a game that's called hopeless is never won afterward" (choices: [(u8, u8);
   }
 }
 
+// A stone only turns about another of its cells when it's blocked, so a later stone can open a way.
+test "a game isn't called hopeless when one more stone would let the next turn into place" {
+  set_time_limit(120s)
+  (number, seats) = each((264, win_at_264), (1620, win_at_1620))
+  var game = Game(levels.numbered(number).puzzle)
+  for (stone, x, y, turns) in seats {
+    expect verdict(game) == :thirsty
+    game = route.seated(game, seat(stone, x, y, turns: turns)) else panic("it can't be seated")
+  }
+
+  expect game.is_won()
+}
+
+const win_at_264: List<(Stone, Int, Int, Int)> = [
+  (:swan, 5, 1, 1), (:bean, 3, 2, 0), (:anvil, 2, 3, 0), (:elbow, 7, 3, 3),
+  (:boot, 7, 4, 2), (:crook, 2, 6, 1), (:brick, 4, 4, 3), (:whale, 3, 6, 3),
+]
+
+const win_at_1620: List<(Stone, Int, Int, Int)> = [
+  (:bean, 8, 0, 2), (:elbow, 9, 1, 2), (:clog, 4, 0, 0), (:gnarl, 6, 1, 0),
+  (:boot, 5, 3, 2), (:crook, 6, 5, 1), (:brick, 8, 3, 3), (:whale, 7, 5, 3),
+]
+
 test "each stone over the fewest costs a feather, but a win always earns one" {
   expect [5, 6, 7, 8].map(used => feathers(used, 5)) == [3, 2, 1, 1]
 }
