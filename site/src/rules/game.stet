@@ -64,6 +64,14 @@ pub spec fn Game.has_too_little_stone(self) -> Bool {
     < @space.room_below(@puzzle.mark)
 }
 
+// Whether `later` has the same stones in the pitcher, and perhaps more, as any game does that's
+// played on from this one without `undo`.
+pub spec fn Game.can_become(self, later: Game) -> Bool {
+  identical(later.puzzle, @puzzle)
+    and @seated.size <= later.seated.size
+    and identical(later.seated[..@seated.size], @seated)
+}
+
 spec fn bulk_of(stones: [Carry]) -> Int { stones.sum(it => it.stone.bulk()) }
 
 spec fn is_covered(cell: Cell, stones: [Carry]) -> Bool {

@@ -42,6 +42,11 @@ pub fn verdict(game: Game) -> Verdict {
 
   claim (result == :too_little_stone) == game.has_too_little_stone()
 
+  // The stones are never said to have no way in while some way of playing on would win.
+  claim if result == :no_way_in {
+    every later: Game { not (game.can_become(later) and later.is_won()) }
+  }
+
   var settled = copy game
   settled.put_back()
   if settled.is_won() { return :drinking }
