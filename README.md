@@ -44,6 +44,7 @@ These are proved for every pitcher and any order of play, for calls that return.
 - **"Still to fill" is 0 exactly when the water is at the line or above.** With her beak empty, that's exactly when she drinks. Otherwise it's the air under the line, or 1 if there's none.
 - **No win takes fewer stones than "Fewest possible".**
 - **A loss is put down to a dry plug exactly when there is one.** The stones on the bank are only blamed while there's air under the line. They're called too little exactly when they couldn't fill that air, and that game can't be won without Undo.
+- **The stones are only said to have no way in when the game can't be won** without Undo, whatever is seated next.
 
 These are checked as the page runs, on every call.
 
@@ -54,7 +55,7 @@ These are only tested.
 
 - Each of the twelve pitchers on the shelf can be won with its fewest stones.
 - The wheel never runs out of tries, and its pitchers hold their water in one pool. `stet test` throws a sample. slow/wheel.stet throws all 999,987, and should be run after any change to the wheel or to how stones move.
-- Hints lead to a win. A game that's lost to a plug, or because the stones can't get in, can't be won.
+- Hints lead to a win. A game that's lost to a plug can't be won, and one whose neck is blocked is called lost.
 - The hollows and the feathers are counted rightly, and the best win is the one that's kept.
 - The page draws what the rules say, and its pointer, keys, buttons and saving work. The verdict that it shows is compared with the game's after every step of every page test.
 - The words, the buttons, the bank and the pitcher fit without overlapping, in seventeen windows from 320 by 568 to 1920 by 1080, and the moon is behind no words. That leaves out the dialogs, and the crow, who can hover in front of the figures on a phone.
@@ -74,7 +75,7 @@ Nothing checks how the sounds sound, or how the animations move.
 
 | In site/src | What it has |
 |-|-|
-| rules/ | The rules, with no vars or views. The claims are mostly in carry.stet, water.stet, game.stet, route.stet and outlook.stet, and rest on those about shapes in grid.stet and stones.stet. levels.stet has each pitcher as a drawing, and potter.stet makes more |
+| rules/ | The rules, with no vars or views. The claims are mostly in carry.stet, water.stet, game.stet, route.stet, outlook.stet and leeway.stet, and rest on those about shapes in grid.stet and stones.stet. levels.stet has each pitcher as a drawing, and potter.stet makes more |
 | picture/ | The pitcher, the stones, the crow and the country, in SVG |
 | play.stet | The state of the game on the screen |
 | pointing.stet, controls.stet | The pointer, the buttons and the keys |

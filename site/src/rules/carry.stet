@@ -18,7 +18,7 @@ pub type Carry {
   pub readonly stone: Stone,
   pub readonly space: Space,
   pub readonly pose: Pose,
-  trail: ProofOnly<List<Pose>>,
+  pub readonly trail: ProofOnly<List<Pose>>,
 }
   // The stone began above the neck, and has got to where it is by clear moves alone.
   claim @trail.size > 0 and @trail[0] == @space.entry() and @trail[@trail.size - 1] == @pose
@@ -26,6 +26,10 @@ pub type Carry {
   // No part of it is in the clay or in another stone.
   claim every cell in @stone.cells(@pose) { @space.is_clear(cell) }
   claim @space.is_in_range(@pose.at)
+  // A search that ignores whole turns can follow the trail.
+  claim every i in 1..@trail.size {
+    is_step(@space, @stone, @trail[i - 1].wrapped(), @trail[i].wrapped())
+  }
 
 spec fn is_clear_move(space: Space, stone: Stone, from: Pose, to: Pose) -> Bool {
   is_clear_of(space, stone, to) and (is_slide(from, to) or is_clear_turn(space, stone, from, to))
@@ -35,7 +39,7 @@ spec fn is_clear_of(space: Space, stone: Stone, pose: Pose) -> Bool {
   every cell in stone.cells(pose) { space.is_clear(cell) }
 }
 
-spec fn is_slide(from: Pose, to: Pose) -> Bool {
+pub spec fn is_slide(from: Pose, to: Pose) -> Bool {
   to.turns == from.turns and (to.at.x - from.at.x).abs() + (to.at.y - from.at.y).abs() == 1
 }
 
@@ -47,6 +51,31 @@ spec fn is_clear_turn(space: Space, stone: Stone, from: Pose, to: Pose) -> Bool 
       }
     }
   }
+}
+
+// A clear move between two poses that have no whole turns. leeway.stet searches by these.
+pub spec fn is_step(space: Space, stone: Stone, from: Pose, to: Pose) -> Bool {
+  opaque
+  space.is_in_range(to.at)
+    and is_clear_of(space, stone, to)
+    and (is_slide(from, to) or any pivot in stone.cells(from) {
+      any turn: Turn { is_swing(space, stone, from, to, pivot, turn) }
+    })
+}
+
+pub spec fn is_swing(
+  space: Space,
+  stone: Stone,
+  from: Pose,
+  to: Pose,
+  pivot: Cell,
+  turn: Turn,
+) -> Bool {
+  grid.steps_to_landing(to.at, from.at, pivot, turn) == 0
+    and to.turns == (from.turns + grid.quarters(turn)).floor_mod(4)
+    and every cell in stone.cells(from) {
+      every passed in cell.swing(pivot, turn) { space.is_clear(passed) }
+    }
 }
 
 pub fn Carry.new(stone: Stone, take space: Space) -> Carry {
@@ -106,6 +135,8 @@ pub fn after(space: Space, stone: Stone, pose: Pose, move: Move) -> Pose? {
   claim if result is some(to) {
     is_clear_move(space, stone, pose, to) and space.is_in_range(to.at)
   }
+
+  claim if result is some(to) { is_step(space, stone, pose.wrapped(), to.wrapped()) }
 
   // A slide is never refused without cause.
   claim if move is :slide(way) and result is none {
@@ -170,6 +201,7 @@ fn after_turn(space: Space, stone: Stone, pose: Pose, turn: Turn) -> Pose? {
     is_clear_move(space, stone, pose, to) and space.is_in_range(to.at)
   }
 
+  claim if result is some(to) { is_step(space, stone, pose.wrapped(), to.wrapped()) }
   claim is_outcome_of_turn(result, space, stone, pose, turn)
 
   cells = stone.cells(pose)
@@ -181,16 +213,23 @@ fn after_turn(space: Space, stone: Stone, pose: Pose, turn: Turn) -> Pose? {
     }
 
     to = pose.turned_about(pivot, turn)
-    if fits(space, stone, to) and can_swing(space, cells, pivot, turn) { return to }
+    if fits(space, stone, to) and can_swing(space, cells, pivot, turn) {
+      proof stones.whole_turns_change_nothing(stone, pose, pose.wrapped())
+      proof stones.whole_turns_change_nothing(stone, to, to.wrapped())
+      prove is_swing(space, stone, pose.wrapped(), to.wrapped(), pivot, turn)
+      prove stone.cells(pose.wrapped()).has(pivot)
+      prove is_step(space, stone, pose.wrapped(), to.wrapped())
+      return to
+    }
   }
 
   none
 }
 
-fn fits(space: Space, stone: Stone, pose: Pose) -> Bool {
+pub fn fits(space: Space, stone: Stone, pose: Pose) -> Bool {
   space.is_in_range(pose.at) and stone.cells(pose).all(cell => space.is_clear(cell))
 }
 
-fn can_swing(space: Space, cells: [Cell], pivot: Cell, turn: Turn) -> Bool {
+pub fn can_swing(space: Space, cells: [Cell], pivot: Cell, turn: Turn) -> Bool {
   cells.all(cell => cell.swing(pivot, turn).all(passed => space.is_clear(passed)))
 }

@@ -72,6 +72,26 @@ pub spec fn Game.can_become(self, later: Game) -> Bool {
     and identical(later.seated[..@seated.size], @seated)
 }
 
+// A stone that goes in later is on the bank now, and has no more room than there is now.
+pub proof fn came_from_bank(game: Game, later: Game, at: Int) {
+  require game.beak is none
+    and game.can_become(later)
+    and game.seated.size <= at < later.seated.size
+
+  spec held = later.seated[at]
+  claim game.bank.has(held.stone)
+  claim held.space.is_within(game.space)
+
+  count_join(
+    later.seated[..game.seated.size],
+    later.seated[game.seated.size..],
+    it => it.stone == held.stone,
+  )
+  prove later.seated[game.seated.size..].count(it => it.stone == held.stone) > 0
+  prove later.seated.count(it => it.stone == held.stone) == 1
+  prove game.seated.count(it => it.stone == held.stone) == 0
+}
+
 spec fn bulk_of(stones: [Carry]) -> Int { stones.sum(it => it.stone.bulk()) }
 
 spec fn is_covered(cell: Cell, stones: [Carry]) -> Bool {

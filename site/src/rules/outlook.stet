@@ -1,8 +1,10 @@
 // How a game is going: what's left to fill, what has gone to waste, and whether there's still hope.
-import ./game { Game }
+import ./carry { Carry }
+import ./game { Game, came_from_bank }
 import ./grid { Cell }
-import ./route
+import ./leeway
 import ./space { Space }
+import ./stones { Stone }
 
 pub type Verdict = thirsty | drinking | plugged | too_little_stone | no_way_in
 
@@ -57,23 +59,71 @@ pub fn verdict(game: Game) -> Verdict {
   if can_reach(settled, needed) { :thirsty } else { :no_way_in }
 }
 
-// Whether the stones on the bank can get to this many cells under the mark, between them. Seating a
-// stone only takes room away, so a cell that's out of reach stays out of reach.
+// Whether the stones on the bank could ever get to this many cells under the mark, between them.
 fn can_reach(game: Game, needed: Int) -> Bool {
-  var reached = Set<Cell>()
+  proved require game.beak is none and needed > 0
+
+  // If not, then however the game goes on, fewer cells than that are ever filled.
+  claim if not result {
+    every later: Game {
+      if game.can_become(later) {
+        game.space.room_below(game.puzzle.mark) - later.space.room_below(game.puzzle.mark) < needed
+      }
+    }
+  }
+
+  mark = game.puzzle.mark
+  var unreached = copy game.space
+  most_left = game.space.room_below(mark) - needed
 
   // The smallest stones reach the most, so trying them first usually ends the search at once.
-  for stone in game.bank.sorted_by(stone => stone.bulk()) {
-    for pose in route.poses(game.space, stone) {
-      cells = stone.cells(pose)
-      if cells.any(cell => cell.y >= game.space.rim) { continue }
-      reached.extend(cells.filter(cell => cell.y < game.puzzle.mark))
-    }
+  stones = game.bank.sorted_by(stone => stone.bulk())
+  for done, stone in stones {
+    invariant unreached.is_within(game.space) and unreached.room_below(mark) > most_left
 
-    if reached.size >= needed { return true }
+    // What's left is out of reach of every stone that has been tried.
+    invariant every tried in stones[..done] { never_gets_into(unreached, game.space, tried) }
+
+    unreached = unreached.without(leeway.cells(game.space, stone).keys())
+    if unreached.room_below(mark) <= most_left { return true }
+    prove never_gets_into(unreached, game.space, stone)
+  }
+
+  prove every later: Game {
+    if game.can_become(later) { later.space.room_below(mark) >= unreached.room_below(mark) }
+  } by {
+    stays_open(unreached, game, later)
+    space.part_has_less_room(unreached, later.space, mark)
   }
 
   false
+}
+
+spec fn never_gets_into(part: Space, whole: Space, stone: Stone) -> Bool {
+  every held: Carry {
+    if leeway.could_be_seated(held, whole, stone) {
+      every cell in held.cells() { not part.open.has(cell) }
+    }
+  }
+}
+
+// A part of the room that no stone on the bank gets into is still open in any later game.
+proof fn stays_open(part: Space, game: Game, later: Game) {
+  require game.beak is none and game.can_become(later) and part.is_within(game.space)
+  require every stone in game.bank { never_gets_into(part, game.space, stone) }
+
+  claim part.is_within(later.space)
+
+  prove every i, held in later.seated {
+    every cell in held.cells() { not part.open.has(cell) }
+  } by {
+    if i >= game.seated.size {
+      came_from_bank(game, later, i)
+      prove leeway.could_be_seated(held, game.space, held.stone)
+    } else {
+      prove identical(held, game.seated[i])
+    }
+  }
 }
 
 // The pockets under the mark that the stones have shut off from the neck.

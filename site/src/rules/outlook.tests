@@ -1,6 +1,7 @@
 import ./puzzle { Seat }
 import ./levels
 import ./stones { Pose, Stone }
+import ./route
 
 // From the floor up, the rows hold 3, 3, 2, 2, 2, 2 and 2 cells. The mark is 3 rows up.
 const jar = """

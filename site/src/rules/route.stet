@@ -17,12 +17,12 @@ data Found { pose: Pose, way_in: (Int, Move)? = none }
 // Every pose that these moves can bring a stone to, with the nearest first.
 fn explore(start: Carry, moves: [Move]) -> List<Found> {
   var found: List<Found> = [Found { pose: start.pose }]
-  var seen = Set.of([wrapped(start.pose)])
+  var seen = Set.of([start.pose.wrapped()])
   var next = 0
   while next < found.size {
     for move in moves {
       pose = carry.after(start.space, start.stone, found[next].pose, move) else continue
-      if seen.add(wrapped(pose)) { found.push(Found { pose, way_in: (next, move) }) }
+      if seen.add(pose.wrapped()) { found.push(Found { pose, way_in: (next, move) }) }
     }
 
     next += 1
@@ -30,8 +30,6 @@ fn explore(start: Carry, moves: [Move]) -> List<Found> {
 
   found
 }
-
-fn wrapped(pose: Pose) -> Pose { Pose { at: pose.at, turns: pose.turns.floor_mod(4) } }
 
 fn moves_to(found: [Found], end: Int) -> List<Move> {
   var moves = List<Move>()

@@ -24,6 +24,11 @@ pub fn Space.is_in_range(self, at: Cell) -> Bool {
 
 pub fn Space.room_below(self, row: Int) -> Int { @open.count(cell => cell.y < row) }
 
+// Whether this is the same pitcher as `other`, with no cell open that isn't open there.
+pub spec fn Space.is_within(self, other: Space) -> Bool {
+  @rim == other.rim and @mouth == other.mouth and every cell in @open { other.open.has(cell) }
+}
+
 pub fn Space.without(self, taken: [Cell]) -> Space {
   claim result.rim == @rim and result.mouth == @mouth
   claim every cell: Cell {
@@ -41,4 +46,16 @@ pub fn Space.without(self, taken: [Cell]) -> Space {
   var open = copy @open
   for cell in taken { open.swap_remove(cell) }
   Space { rim: @rim, mouth: @mouth, open }
+}
+
+pub proof fn part_has_less_room(part: Space, whole: Space, row: Int) {
+  require part.is_within(whole)
+
+  claim part.room_below(row) <= whole.room_below(row)
+
+  pigeonhole(
+    part.open.keys().filter(cell => cell.y < row),
+    cell => cell,
+    whole.open.keys().filter(cell => cell.y < row),
+  )
 }

@@ -63,12 +63,19 @@ pub fn Stone.cells(self, pose: Pose) -> List<Cell> {
   claim every i, cell in result { not result[..i].has(cell) }
   claim every cell in result { cell.y >= pose.at.y - reach }
 
-  shapes[Int(self)].map(
-    offset => pose.at.plus(Cell { x: offset.x, y: offset.y }.turned(pose.turns))
-  )
+  @cells_at(pose.at, pose.turns.floor_mod(4))
+}
+
+// Poses that differ by whole turns make the same call here, which is how a proof tells that they
+// match.
+fn Stone.cells_at(self, at: Cell, quarters: Int) -> List<Cell> {
+  shapes[Int(self)].map(offset => at.plus(Cell { x: offset.x, y: offset.y }.turned(quarters)))
 }
 
 pub fn Pose.shifted(self, by_cells: Cell) -> Pose { Pose { at: @at.plus(by_cells), turns: @turns } }
+
+// The same pose without its whole turns, so that a search can tell where it has been.
+pub fn Pose.wrapped(self) -> Pose { Pose { at: @at, turns: @turns.floor_mod(4) } }
 
 pub fn Pose.turned_about(self, pivot: Cell, turn: Turn) -> Pose {
   quarters = grid.quarters(turn)
@@ -93,8 +100,14 @@ pub proof fn turns_as_one(stone: Stone, pose: Pose, pivot: Cell, turn: Turn) {
   }
 }
 
+pub proof fn whole_turns_change_nothing(stone: Stone, a: Pose, b: Pose) {
+  require a.wrapped() == b.wrapped()
+
+  claim if stone.cells(a) returns cells { stone.cells(b) returns _ and stone.cells(b) == cells }
+}
+
 // A stone that lies unturned at the origin covers the cells of its sketch and no others, and is all
-// in one piece. The build works this out for each stone, and the two lemmas above move it about.
+// in one piece. The build works this out for each stone, and the lemmas above move it about.
 pub proof fn shapes_are_as_sketched() { claim misshapen.is_empty() }
 
 const misshapen: List<Stone> = Stone.all.filter(stone => not is_as_sketched(stone))
