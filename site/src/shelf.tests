@@ -94,6 +94,43 @@ test "a link opens its own pitcher, and a bad one opens the first" {
   expect name(tab) == "The Milk Jug"
 }
 
+fn choose(tab: BrowserTab, pitcher: Str) {
+  tab.click("Pitchers")
+  tab.click(css(".choice[aria-label^=\"{pitcher},\"]"))
+}
+
+test "a game is still there after a look at another pitcher" {
+  set_time_limit(120s)
+  tab = open_tab("/")
+  player.seat_boot(tab)
+  if each("by a link", "on the shelf") == "by a link" {
+    tab.visit("/?pitcher=4")
+  } else {
+    choose(tab, "The Amphora")
+  }
+
+  choose(tab, "The Milk Jug")
+  expect whereabouts(tab, "boot") == [0, 0, 1] and gauge(tab) == ["7 squares", "1", "3"]
+}
+
+test "a link to no pitcher doesn't lose the game at the first" {
+  tab = open_tab("/")
+  player.seat_boot(tab)
+  tab.visit("/?pitcher=0")
+  expect whereabouts(tab, "boot") == [0, 0, 1]
+}
+
+test "a game in one tab outlasts a reload, though another tab has played another pitcher" {
+  set_time_limit(120s)
+  first = open_tab("/")
+  player.seat_boot(first)
+  second = open_tab("/?pitcher=2")
+  pick(second, "pip")
+  keys(second, ".")
+  first.reload()
+  expect whereabouts(first, "boot") == [0, 0, 1]
+}
+
 test "a win in one tab isn't lost when another tab saves" {
   set_time_limit(120s)
   first = open_tab("/")
