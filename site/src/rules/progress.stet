@@ -13,6 +13,11 @@ pub data Attempt { pitcher: Int = 1, seats: List<Seat> = [] }
 pub data Progress { latest: Attempt = Attempt {}, wins: List<Attempt> = [] }
 pub Progress is Json
 
+// The stones in a pitcher as the player left it.
+pub fn Progress.seats_at(self, pitcher: Int) -> List<Seat> {
+  if pitcher == @latest.pitcher { @latest.seats } else { [] }
+}
+
 // The finished pitcher of the best win, if there has been one.
 pub fn Progress.best(self, pitcher: Int) -> Game? {
   claim if result is some(game) { game.is_won() }
@@ -30,6 +35,12 @@ pub fn Progress.best(self, pitcher: Int) -> Game? {
 
 pub fn Progress.record(edit self, pitcher: Int, game: Game) {
   claim @latest.pitcher == pitcher and @latest.seats == game.seats()
+
+  // The game is kept, and so is the one at every other pitcher.
+  claim @seats_at(pitcher) == game.seats()
+  claim every other: Int {
+    if other != pitcher { @seats_at(other) == old @seats_at(other) }
+  }
 
   // Playing one pitcher never costs a win at another, and only a win replaces a win.
   claim every win in old @wins {
