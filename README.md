@@ -26,7 +26,7 @@ It's written in Stet, whose pages are experimental. It has only been tried in Ch
 
 A dry plug loses the game. If stone fills the row just under the line, and the water only comes up to its underside, there's no air left, but nothing can lift the water either. "Still to fill" then reads 1 square. A plug that's still in the beak reads 1 too, and can be taken out again.
 
-A win with the fewest stones possible earns three feathers, and each stone more costs one, down to one. The browser keeps your best win at each pitcher on the shelf, and the last game that you played. Choosing another pitcher gives up that game.
+A win with the fewest stones possible earns three feathers, and each stone more costs one, down to one. The browser keeps your best win at each pitcher on the shelf, and your game at every pitcher, so each is found as you left it. Start over empties one, and can't be undone. If two tabs play the same pitcher, the game in the one that changed it last is kept.
 
 ## The rules, and what's proved
 
@@ -40,6 +40,7 @@ These are proved for every pitcher and any order of play, for calls that return.
 - **Every stone is on the bank, in the beak or in the pitcher, exactly once.**
 - **A stone stays where it's seated.** It rests on something, is wholly inside the pitcher, and overlaps no other. Nothing that's done to a game shifts it. Undo takes out just the last stone, and Start over begins with none.
 - **A resumed game has its stones where they were saved,** in the same order, as far as the first that the search finds no way to seat. That it finds a way for every stone that was really played is only tested.
+- **Saving the game at one pitcher never changes the game that's kept at another,** or costs a win there.
 - **The crow never drinks while there's air under the line.**
 - **"Still to fill" is 0 exactly when the water is at the line or above.** With her beak empty, that's exactly when she drinks. Otherwise it's the air under the line, or 1 if there's none.
 - **No win takes fewer stones than "Fewest possible".**

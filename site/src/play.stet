@@ -42,16 +42,20 @@ tested claim @game.puzzle == @level.puzzle
 tested claim @verdict == outlook.verdict(@game)
 tested claim if @held is none { @path.is_empty() and @pull is none }
 
-// The address may name a pitcher. The last game is taken up again, unless it names another.
+// The address may name a pitcher. Otherwise it's the last one that was played.
 task resume {
-  latest = copy @progress.latest
-  number = router.query("pitcher")?.to_int() else latest.pitcher
-  start(levels.numbered(number), if number == latest.pitcher { latest.seats } else { [] })
+  take_up(router.query("pitcher")?.to_int() else @progress.latest.pitcher)
 }
 
 pub fn open(number: Int) {
-  start(levels.numbered(number), [])
+  take_up(number)
   save()
+}
+
+// A pitcher is always found as it was left.
+fn take_up(number: Int) {
+  chosen = levels.numbered(number)
+  start(chosen, @progress.seats_at(chosen.number))
 }
 
 fn save() {

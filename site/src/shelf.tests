@@ -113,6 +113,19 @@ test "a game is still there after a look at another pitcher" {
   expect whereabouts(tab, "boot") == [0, 0, 1] and gauge(tab) == ["7 squares", "1", "3"]
 }
 
+test "a finished pitcher is found as it was left, until Start over empties it for good" {
+  set_time_limit(120s)
+  tab = open_tab("/")
+  win_first(tab)
+  tab.click("Next pitcher")
+  choose(tab, "The Milk Jug")
+  expect tab.is_visible("She drinks!")
+  tab.click("Start over")
+  choose(tab, "The Amphora")
+  choose(tab, "The Milk Jug")
+  expect gauge(tab) == ["11 squares", "0", "3"]
+}
+
 test "a link to no pitcher doesn't lose the game at the first" {
   tab = open_tab("/")
   player.seat_boot(tab)

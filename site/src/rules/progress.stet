@@ -9,13 +9,19 @@ import ./route
 // `pitcher` counts from 1, as it does on the page.
 pub data Attempt { pitcher: Int = 1, seats: List<Seat> = [] }
 
-// `wins` has the best win at each pitcher on the shelf.
-pub data Progress { latest: Attempt = Attempt {}, wins: List<Attempt> = [] }
+// `wins` has the best win at each pitcher on the shelf, and `set_aside` has the stones in each
+// pitcher that was left for another.
+pub data Progress {
+  latest: Attempt = Attempt {},
+  wins: List<Attempt> = [],
+  set_aside: Map<Int, List<Seat>> = Map(),
+}
+
 pub Progress is Json
 
 // The stones in a pitcher as the player left it.
 pub fn Progress.seats_at(self, pitcher: Int) -> List<Seat> {
-  if pitcher == @latest.pitcher { @latest.seats } else { [] }
+  if pitcher == @latest.pitcher { @latest.seats } else { @set_aside.get(pitcher) else [] }
 }
 
 // The finished pitcher of the best win, if there has been one.
@@ -49,6 +55,8 @@ pub fn Progress.record(edit self, pitcher: Int, game: Game) {
 
   claim if not game.is_won() { @wins == old @wins }
 
+  @set_aside[@latest.pitcher] = @latest.seats
+  @set_aside.retain((number, seats) => number != pitcher and not seats.is_empty())
   @latest = Attempt { pitcher, seats: game.seats() }
   if not game.is_won() or levels.on_shelf(pitcher) is none { return }
   if @best(pitcher) is some(best) and best.seated.size < game.seated.size { return }

@@ -1,3 +1,4 @@
+import json
 import ./grid { Cell }
 import ./stones { Pose }
 
@@ -26,6 +27,18 @@ test "a saved win that doesn't hold up is ignored, and gives way to a real one" 
   expect progress.best(1) is none
   progress.record(1, long_win())
   expect progress.best(1)?.seated.size == 4
+}
+
+test "each pitcher's game is read back, starting from a save that has none set aside" {
+  boot = `{"stone":"boot","pose":{"at":{"x":3,"y":0},"turns":0}}`
+  var progress = json.decode<Progress>(`{"latest":{"pitcher":1,"seats":[` + boot + `]},"wins":[]}`)
+  flask = levels.all[1].puzzle
+  progress.record(2, route.replayed(flask, flask.plan[..2]))
+  progress.record(3, Game(levels.all[2].puzzle))
+  progress.record(4, Game(levels.all[3].puzzle))
+  progress = json.decode<Progress>(json.encode(progress))
+  expect [1, 2, 3, 4].map(number => progress.seats_at(number).size) == [1, 2, 0, 0]
+  expect progress.set_aside.size == 2
 }
 
 test "any saved wins can be read" (progress: Progress) {
