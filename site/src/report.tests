@@ -1,4 +1,4 @@
-import test_tabs { BrowserTab, css, open_tab, role }
+import test_tabs { BrowserTab, css, open_tab, role, wait }
 import ./player { keys, pick, whereabouts }
 
 with test_tabs
@@ -60,6 +60,25 @@ test "a stone across the neck ends the game, with the whole belly gone to waste"
   expect whereabouts(tab, "boot") == [1, 0, 0]
   tab.click("Start over")
   expect whereabouts(tab, "twig") == [1, 0, 0] and player.gauge(tab) == ["11 squares", "0", "3"]
+}
+
+test "pressing again where the report's Undo was doesn't throw the game away" {
+  set_time_limit(120s)
+  tab = open_tab("/")
+  player.seat_boot(tab)
+  player.seat_loaf(tab)
+  pick(tab, "twig")
+  keys(tab, ".")
+  expect tab.is_visible("Still thirsty")
+  wait(1s)
+  tab.hover("Undo")
+  for _ in 0..2 {
+    tab.pointer_down()
+    tab.pointer_up()
+    wait(1s)
+  }
+
+  expect whereabouts(tab, "twig") == [1, 0, 0] and whereabouts(tab, "boot") == [0, 0, 1]
 }
 
 // The boot hangs from the ledge by its toe, with one cell under the line. That leaves 10 to fill,
