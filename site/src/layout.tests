@@ -82,3 +82,35 @@ test "everything fits once the game is lost, in dark mode" {
   keys(tab, ".")
   expect tab.is_visible("Still thirsty") and faults(tab) == []
 }
+
+// Where a button is in each window.
+fn places(tab: BrowserTab, button: Str) -> List<BoundingBox> {
+  wait(1s)
+  windows.map(((width, height)) => {
+    tab.resize(width, height)
+    tab.bounding_box(button)
+  })
+}
+
+// The panel's buttons change under the pointer, and Start over is the one that can't be undone.
+test "Start over is never where Undo or Next pitcher is at another point in the game" {
+  set_time_limit(120s)
+  tab = player.resumed(1, 3)
+  var start_over: List<List<BoundingBox>> = [places(tab, "Start over")]
+  var others: List<List<BoundingBox>> = [places(tab, "Next pitcher")]
+
+  // The first of these goes back to play, and the second loses.
+  for letters in ["u", "n."] {
+    keys(tab, letters)
+    start_over.push(places(tab, "Start over"))
+    others.push(places(tab, "Undo"))
+  }
+
+  expect tab.is_visible("Still thirsty")
+  var clashes = List<(Int, Int)>()
+  for i, window in windows {
+    if any_overlap(start_over.map(it => it[i]), others.map(it => it[i])) { clashes.push(window) }
+  }
+
+  expect clashes == []
+}
