@@ -22,7 +22,7 @@
 .hollow { background: repeating-linear-gradient(-45deg, #0f6f96 0 3px, #ffe9a8 3px 4.5px); }
 
 .next { display: flex; gap: 0.5rem; }
-.next button { flex: auto; min-height: 2.75rem; }
+.next button { flex: 1; min-height: 2.75rem; }
 
 @keyframes rise {
   from { opacity: 0; translate: 0 0.5rem; }

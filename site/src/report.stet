@@ -21,12 +21,14 @@ pub view Report() {
     </div>
     <Tally game={@game}/>
     <div class="next">
-      <button on.click={play.start_over()}>"Start over"</button>
       if @is_won {
         <button class="primary" on.click={play.open(play.level.number + 1)}>"Next pitcher"</button>
       } else {
         <button class="primary" on.click={play.undo_seat()}>"Undo"</button>
       }
+      // It's on the right during play too, so a press that's meant for another button can't land on
+      // it.
+      <button on.click={play.start_over()}>"Start over"</button>
     </div>
   </section>
 }
