@@ -114,3 +114,11 @@ test "Start over is never where Undo or Next pitcher is at another point in the 
 
   expect clashes == []
 }
+
+test "How to play opens at its first words on a small screen" {
+  tab = open_tab("/")
+  tab.resize(320, 568)
+  tab.click("How to play")
+  wait(1s)
+  expect is_inside(tab.bounding_box(css("dialog h2")), tab.bounding_box(css("dialog")))
+}
