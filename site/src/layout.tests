@@ -122,3 +122,25 @@ test "How to play opens at its first words on a small screen" {
   wait(1s)
   expect is_inside(tab.bounding_box(css("dialog h2")), tab.bounding_box(css("dialog")))
 }
+
+test "each dialog fits every window, and opens where the player needs to start" {
+  set_time_limit(120s)
+  (button, start) = each(("How to play", "dialog h2"), ("Pitchers", "[aria-current=true] .name"))
+  tab = open_tab("/?pitcher=12")
+  var misfits = List<(Int, Int)>()
+  for (width, height) in windows {
+    tab.resize(width, height)
+    tab.click(button)
+    wait(1s)
+    dialog = tab.bounding_box(css("dialog"))
+    if not is_inside(dialog, BoundingBox { x: 0.0, y: 0.0, width: F64(width), height: F64(height) })
+        or not is_inside(tab.bounding_box(css(start)), dialog)
+        or tab.overflows_horizontally(css("dialog")) {
+      misfits.push((width, height))
+    }
+
+    tab.press("escape")
+  }
+
+  expect misfits == []
+}
