@@ -154,6 +154,15 @@ test "the keys leave the stone alone while the help is open" {
   expect pose(tab, "pip") == (3.0, 8.0, 0.0)
 }
 
+test "the help can be opened and closed with the keyboard alone" {
+  tab = open_tab("/")
+  tab.press_in("How to play", "enter")
+  tab.press("tab")
+  expect tab.is_focused("Back to the pitcher")
+  tab.press("enter")
+  expect tab.count(css("dialog")) == 0 and tab.is_focused("How to play")
+}
+
 test "everything fits on the screen, with the biggest pitcher" {
   set_time_limit(120s)
   tab = open_tab("/?pitcher=12")

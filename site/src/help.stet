@@ -5,7 +5,8 @@ import ./controls
 
 pub view Help(on.close) {
   <dialog.Dialog class="help" aria-label="How to play" on.close={on.close()}>
-    <h2>"How to play"</h2>
+    // With the focus on the button at the end, a small window would open scrolled down to it.
+    <h2 tabindex="-1" autofocus>"How to play"</h2>
     <p>
       "The crow can only reach down to the gold line. Seat stones in the pitcher until the water rises that far."
     </p>
@@ -33,6 +34,6 @@ pub view Help(on.close) {
       </ul>
       <shortcuts.Sheet commands={controls.all}/>
     </div>
-    <button class="primary" autofocus on.click={on.close()}>"Back to the pitcher"</button>
+    <button class="primary" on.click={on.close()}>"Back to the pitcher"</button>
   </dialog.Dialog>
 }

@@ -115,14 +115,6 @@ test "Start over is never where Undo or Next pitcher is at another point in the 
   expect clashes == []
 }
 
-test "How to play opens at its first words on a small screen" {
-  tab = open_tab("/")
-  tab.resize(320, 568)
-  tab.click("How to play")
-  wait(1s)
-  expect is_inside(tab.bounding_box(css("dialog h2")), tab.bounding_box(css("dialog")))
-}
-
 test "each dialog fits every window, and opens where the player needs to start" {
   set_time_limit(120s)
   (button, start) = each(("How to play", "dialog h2"), ("Pitchers", "[aria-current=true] .name"))
