@@ -136,3 +136,9 @@ test "each dialog fits every window, and opens where the player needs to start" 
 
   expect misfits == []
 }
+
+test "the buttons aren't cut off in a window that's both narrow and short" {
+  tab = open_tab("/")
+  tab.resize(320, 454)
+  expect tab.bounding_boxes(css("button")).all(box => box.x + box.width <= 320.0)
+}
