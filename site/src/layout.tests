@@ -142,3 +142,25 @@ test "the buttons aren't cut off in a window that's both narrow and short" {
   tab.resize(320, 454)
   expect tab.bounding_boxes(css("button")).all(box => box.x + box.width <= 320.0)
 }
+
+// A window that's too short scrolls, but whatever is outside the game's own box is cut off.
+test "a window of any shape shows every button, and a pitcher that's wide enough to play" {
+  set_time_limit(120s)
+  tab = player.resumed(12, each(3, 9))
+  wait(1s)
+  var misfits = List<(Int, Int)>()
+  for width in [320, 390, 480, 544, 545, 700, 896, 897, 1400] {
+    for height in [280, 400, 480, 481, 560, 900] {
+      tab.resize(width, height)
+      game = tab.bounding_box(css(".game"))
+      parts = tab.bounding_boxes(css("button, #scene .clay"))
+      if game.width > F64(width)
+          or not parts.all(box => is_inside(box, game))
+          or tab.bounding_box(css("#scene .clay")).width < 80.0 {
+        misfits.push((width, height))
+      }
+    }
+  }
+
+  expect misfits == []
+}
