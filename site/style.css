@@ -112,7 +112,7 @@ h2, h3 { font-family: var(--font-heading); }
 }
 
 /* On a phone or a tall window, everything is in one column, with the buttons under the thumbs. */
-@media (max-width: 56rem) and (min-height: 30.01rem) {
+@media (max-width: 56rem) and (min-height: 30.01rem), (max-width: 34rem) {
   .game {
     grid-template:
       "masthead tools" auto
@@ -140,8 +140,8 @@ h2, h3 { font-family: var(--font-heading); }
   .news { font-size: 1rem; line-height: 1.25; min-height: 2.5em; }
 }
 
-/* A phone on its side has no height to spare, so the bank moves beside the pitcher. */
-@media (max-height: 30rem) {
+/* A phone on its side has no height to spare, so the bank moves beside the pitcher. A window that's too narrow for that scrolls. */
+@media (max-height: 30rem) and (min-width: 34.01rem) {
   .game {
     grid-template:
       "brief stage tools" auto

@@ -137,12 +137,6 @@ test "each dialog fits every window, and opens where the player needs to start" 
   expect misfits == []
 }
 
-test "the buttons aren't cut off in a window that's both narrow and short" {
-  tab = open_tab("/")
-  tab.resize(320, 454)
-  expect tab.bounding_boxes(css("button")).all(box => box.x + box.width <= 320.0)
-}
-
 // A window that's too short scrolls, but whatever is outside the game's own box is cut off.
 test "a window of any shape shows every button, and a pitcher that's wide enough to play" {
   set_time_limit(120s)
