@@ -31,6 +31,8 @@ pub type Game {
       @puzzle.pitcher.open.has(cell) and not is_covered(cell, @seated[..i])
     }
   }
+  // It rests on the clay, or on a stone that went in before it.
+  claim every stone in @seated { stone.is_resting() }
   // There's room for the water, whatever goes in next.
   claim @puzzle.water + @bank.sum(stone => stone.bulk()) + (@beak?.stone.bulk() else 0)
     <= @space.open.size
@@ -257,6 +259,10 @@ pub fn Game.room(self) -> Space {
 pub fn Game.surface(self) -> Surface {
   // However the stones lie, all of the puzzle's water is under the surface, and no more.
   claim @room().room_below(result.row) + result.wet == @puzzle.water
+
+  // Its top row is below the rim, and the water there is spread over all of that row's room.
+  claim result.row < @puzzle.pitcher.rim
+  claim @room().room_below(result.row) + result.room == @room().room_below(result.row + 1)
 
   // A stone in the beak only lifts it once it's dipped, and an empty beak lifts nothing.
   claim if @beak is some(held) {

@@ -45,7 +45,10 @@ pub fn cells(space: Space, stone: Stone) -> Set<Cell> {
 
 // Whether `held` is this stone, wholly inside the pitcher, in this room or in some part of it.
 pub spec fn could_be_seated(held: Carry, space: Space, stone: Stone) -> Bool {
-  held.stone == stone and held.space.is_within(space) and is_inside(space, stone, held.pose)
+  opaque
+  held.stone == stone
+    and held.space.is_within(space)
+    and every cell in held.cells() { cell.y < space.rim }
 }
 
 fn is_inside(space: Space, stone: Stone, pose: Pose) -> Bool {

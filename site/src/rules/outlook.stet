@@ -84,9 +84,16 @@ fn can_reach(game: Game, needed: Int) -> Bool {
     // What's left is out of reach of every stone that has been tried.
     invariant every tried in stones[..done] { never_gets_into(unreached, game.space, tried) }
 
-    unreached = unreached.without(leeway.cells(game.space, stone).keys())
+    reached = leeway.cells(game.space, stone).keys()
+    spec before = unreached
+    unreached = unreached.without(reached)
     if unreached.room_below(mark) <= most_left { return true }
+
+    // The proof is unsteady without these two steps.
     prove never_gets_into(unreached, game.space, stone)
+    prove every tried in stones[..done] { never_gets_into(unreached, game.space, tried) } by {
+      never_gets_into_less(unreached, before, game.space, tried)
+    }
   }
 
   prove every later: Game {
@@ -105,6 +112,12 @@ spec fn never_gets_into(part: Space, whole: Space, stone: Stone) -> Bool {
       every cell in held.cells() { not part.open.has(cell) }
     }
   }
+}
+
+proof fn never_gets_into_less(less: Space, part: Space, whole: Space, stone: Stone) {
+  require less.is_within(part) and never_gets_into(part, whole, stone)
+
+  claim never_gets_into(less, whole, stone)
 }
 
 // A part of the room that no stone on the bank gets into is still open in any later game.
