@@ -11,6 +11,14 @@ There are twelve pitchers on the shelf. After those, the potter's wheel makes a 
 
 It's written in Stet, whose pages are experimental. It has only been tried in Chromium.
 
+## Questions for the owner
+
+- **Should the crow drink when stone shuts all of the water off from the mouth?** She does, since only its height counts. The Milk Jug can be won that way, with the boot across its neck. The alternative is to need open air from the rim to the water, which would turn those wins into losses.
+- **Should Start over ask first?** It empties the pitcher at one press, and Undo can't bring it back.
+- **Should a game end as soon as it can't be won?** It only ends once that's plain, so a player can seat more stones in a game that's already lost. Knowing sooner takes a search of every way to play on, and would give the puzzle away.
+- **Is a hollow wasted if it's open, but no stone that's left could get into it?** Only those that are shut in are counted.
+- **May the crow cover the figures on an upright phone?** She does while she holds a stone above the mouth, until it's lowered. Keeping her clear would shrink the pitcher.
+
 ## How to play
 
 | To | With a mouse or a finger | With the keys |
@@ -57,9 +65,9 @@ These are only tested.
 - Each of the twelve pitchers on the shelf can be won with its fewest stones.
 - The wheel never runs out of tries, and its pitchers hold their water in one pool. `stet test` throws a sample. slow/wheel.stet throws all 999,987, and should be run after any change to the wheel or to how stones move.
 - Hints lead to a win. A game that's lost to a plug can't be won, and one whose neck is blocked is called lost.
-- The hollows and the feathers are counted rightly, and the best win is the one that's kept.
+- The hollows and the feathers are counted rightly, the best win is the one that's kept, and each pitcher opens with the game that's kept for it.
 - The page draws what the rules say, and its pointer, keys, buttons and saving work. The verdict that it shows is compared with the game's after every step of every page test.
-- The words, the buttons, the bank and the pitcher fit without overlapping, in seventeen windows from 320 by 568 to 1920 by 1080, and the moon is behind no words. That leaves out the dialogs, and the crow, who can hover in front of the figures on a phone.
+- The words, the buttons, the bank and the pitcher fit without overlapping, in seventeen windows from 320 by 568 to 1920 by 1080, and the moon is behind no words. That leaves out the crow. In the same windows both dialogs fit, and Start over is never where Undo or Next pitcher was. In other shapes of window, down to 320 by 280, no button is cut off, though the page may scroll.
 
 Nothing checks how the sounds sound, or how the animations move.
 
