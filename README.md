@@ -11,14 +11,6 @@ There are twelve pitchers on the shelf. After those, the potter's wheel makes a 
 
 It's written in Stet, whose pages are experimental. It has only been tried in Chromium.
 
-## Questions for the owner
-
-- **Should the crow drink when stone shuts all of the water off from the mouth?** She does, since only its height counts. The Milk Jug can be won that way, with the boot across its neck. The alternative is to need open air from the rim to the water, which would turn those wins into losses.
-- **Should Start over ask first?** It empties the pitcher at one press, and Undo can't bring it back.
-- **Should a game end as soon as it can't be won?** It only ends once that's plain, so a player can seat more stones in a game that's already lost. Knowing sooner takes a search of every way to play on, and would give the puzzle away.
-- **Is a hollow wasted if it's open, but no stone that's left could get into it?** Only those that are shut in are counted.
-- **May the crow cover the figures on an upright phone?** She does while she holds a stone above the mouth, until it's lowered. Keeping her clear would shrink the pitcher.
-
 ## How to play
 
 | To | With a mouse or a finger | With the keys |
@@ -34,7 +26,11 @@ It's written in Stet, whose pages are experimental. It has only been tried in Ch
 
 A dry plug loses the game. If stone fills the row just under the line, and the water only comes up to its underside, there's no air left, but nothing can lift the water either. "Still to fill" then reads 1 square. A plug that's still in the beak reads 1 too, and can be taken out again.
 
-A win with the fewest stones possible earns three feathers, and each stone more costs one, down to one. The browser keeps your best win at each pitcher on the shelf, and your game at every pitcher, so each is found as you left it. Start over empties one, and can't be undone. If two tabs play the same pitcher, the game in the one that changed it last is kept.
+A win with the fewest stones possible earns three feathers, and each stone more costs one, down to one. The browser keeps your best win at each pitcher on the shelf, and your game at every pitcher, so each is found as you left it. If two tabs play the same pitcher, the game in the one that changed it last is kept.
+
+Start over empties the pitcher without asking, and Undo then brings the whole game back, with its report if it was over. That game is the one that's kept, and the next Undo takes out its last stone. A stone in the beak goes back on the bank first. The offer ends when a stone is seated, another pitcher is opened or the page is reloaded. Picking a stone up, putting it back and asking for a hint don't end it.
+
+When a game is lost because the stones can't get to enough of the room, the report counts the squares that are "Out of reach", even if there are none, and the picture marks each with a cross. Those are the empty squares under the line, wet or dry, that aren't in a hollow that's shut in, and that no stone on the bank could ever cover while it's wholly inside the pitcher. No other ending has that line or those marks, and nor does a game in play.
 
 ## The rules, and what's proved
 
@@ -74,11 +70,12 @@ Nothing checks how the sounds sound, or how the animations move.
 ## Where the brief was silent
 
 - Stones and pitchers are made of squares. A stone can be turned, but not flipped over.
-- Water seeps round stones, so it has one level, and a hollow that's shut in still fills. That's why it's a waste: it holds water that could have been higher up. The crow can sip past a stone in the neck.
+- Water seeps round stones, so it has one level, and a hollow that's shut in still fills. That's why it's a waste: it holds water that could have been higher up. The crow can sip past a stone in the neck, and drinks even if stone shuts all of the water off from the mouth.
 - A stone that's let go sinks straight down, and doesn't tip or roll. The crow keeps hold of one that would stick out above the rim.
 - A seated stone can't be moved. Undo winds the whole game back by one stone, and like a hint it costs nothing.
 - Hints follow one known way to win. There are often others.
-- A game ends as soon as a dry plug is seated, or the bank plainly has too little stone, or none that can get to enough of the room. A game can be lost some stones before that shows.
+- A game ends as soon as a dry plug is seated, or the bank plainly has too little stone, or none that can get to enough of the room. A game can be lost some stones before that shows, and only ends once it's plain.
+- The three figures and their labels can be read wherever the crow carries a stone, and the stone stays in plain view.
 
 ## The code
 
