@@ -73,13 +73,50 @@ fn can_reach(game: Game, needed: Int) -> Bool {
   }
 
   mark = game.puzzle.mark
-  var unreached = copy game.space
   most_left = game.space.room_below(mark) - needed
+  unreached = room_beyond_reach(game, most_left)
+  if unreached.room_below(mark) <= most_left { return true }
+
+  prove every later: Game {
+    if game.can_become(later) { later.space.room_below(mark) >= unreached.room_below(mark) }
+  } by {
+    space.part_has_less_room(unreached, later.space, mark)
+  }
+
+  false
+}
+
+// The room that no stone on the bank could ever get to. The search stops early, with more room than
+// that, once no more than `most_left` cells of it are under the mark.
+fn room_beyond_reach(game: Game, most_left: Int) -> Space {
+  proved require game.beak is none
+
+  spec is_whole_search = result.room_below(game.puzzle.mark) > most_left
+  claim result.is_within(game.space)
+  claim every cell in game.space.open {
+    if is_beyond(cell, game.space, game.bank) { result.open.has(cell) }
+  }
+
+  claim if is_whole_search {
+    every cell in result.open { is_beyond(cell, game.space, game.bank) }
+  }
+
+  // All of it is still open however the game goes on.
+  claim if is_whole_search {
+    every later: Game {
+      if game.can_become(later) { result.is_within(later.space) }
+    }
+  }
+
+  var unreached = copy game.space
 
   // The smallest stones reach the most, so trying them first usually ends the search at once.
   stones = game.bank.sorted_by(stone => stone.bulk())
   for done, stone in stones {
-    invariant unreached.is_within(game.space) and unreached.room_below(mark) > most_left
+    invariant unreached.is_within(game.space)
+    invariant every cell in game.space.open {
+      unreached.open.has(cell) == is_beyond(cell, game.space, stones[..done])
+    }
 
     // What's left is out of reach of every stone that has been tried.
     invariant every tried in stones[..done] { never_gets_into(unreached, game.space, tried) }
@@ -87,7 +124,7 @@ fn can_reach(game: Game, needed: Int) -> Bool {
     reached = leeway.cells(game.space, stone).keys()
     spec before = unreached
     unreached = unreached.without(reached)
-    if unreached.room_below(mark) <= most_left { return true }
+    if unreached.room_below(game.puzzle.mark) <= most_left { return unreached }
 
     // The proof is unsteady without these two steps.
     prove never_gets_into(unreached, game.space, stone)
@@ -97,13 +134,16 @@ fn can_reach(game: Game, needed: Int) -> Bool {
   }
 
   prove every later: Game {
-    if game.can_become(later) { later.space.room_below(mark) >= unreached.room_below(mark) }
+    if game.can_become(later) { unreached.is_within(later.space) }
   } by {
     stays_open(unreached, game, later)
-    space.part_has_less_room(unreached, later.space, mark)
   }
 
-  false
+  unreached
+}
+
+spec fn is_beyond(cell: Cell, space: Space, stones: [Stone]) -> Bool {
+  every stone in stones { not leeway.cells(space, stone).has(cell) }
 }
 
 spec fn never_gets_into(part: Space, whole: Space, stone: Stone) -> Bool {
@@ -167,6 +207,37 @@ fn take_pocket(edit cells: Set<Cell>, start: Cell) -> List<Cell> {
   }
 
   pocket
+}
+
+// The cells under the mark that aren't shut in, but that no stone on the bank could ever get to.
+pub fn out_of_reach(game: Game) -> List<Cell> {
+  require game.beak is none
+
+  // It has just those cells, each of them once.
+  claim every i, cell in result { not result[..i].has(cell) }
+  claim every cell: Cell {
+    result.has(cell)
+      == (game.space.open.has(cell)
+        and cell.y < game.puzzle.mark
+        and is_beyond(cell, game.space, game.bank)
+        and not shut_in(game).has(cell))
+  }
+
+  // However the game goes on, no stone is ever seated in one of them.
+  claim every later: Game {
+    if game.can_become(later) {
+      every cell in result { later.space.open.has(cell) }
+    }
+  }
+
+  mark = game.puzzle.mark
+  unreached = room_beyond_reach(game, 0)
+  if unreached.room_below(mark) == 0 { return [] }
+  unreached.without(shut_in(game)).open.keys().filter(cell => cell.y < mark)
+}
+
+fn shut_in(game: Game) -> List<Cell> {
+  hollows(game.space, game.puzzle.mark).flat_map(pocket => pocket)
 }
 
 // `dry_stone` is how many cells of the seated stones are above the surface.

@@ -64,6 +64,48 @@ test "a hollow is a pocket under the mark with no way to the neck" {
   expect hollows(split.space, 3).map(pocket => pocket.size) == [2, 2]
 }
 
+test "a cell is out of reach if it's open to the neck, but no stone that's left can get to it" {
+  // The twig stands in the middle column, and leaves a shaft to its left and a hollow to its right.
+  seats = [seat(:twig, 2, 1, turns: 1)]
+  expect Set.of(out_of_reach(after("t", seats))) == Set.of([0, 1, 2].map(y => Cell { x: 1, y }))
+  expect out_of_reach(after("ti", seats)).is_empty()
+}
+
+// The game after each choice of a stone, and of one of the eight lowest poses that it can get to.
+fn played(number: Int, choices: [(u8, u8)]) -> List<Game> {
+  var game = Game(levels.numbered(number).puzzle), games = List<Game>()
+  for (which, where_to) in choices {
+    if game.bank.is_empty() or game.is_won() { break }
+    stone = game.bank[Int(which) % game.bank.size]
+    lowest_first = route.poses(game.space, stone).sorted_by(pose => pose.at.y)
+    game = route.seated(game, Seat { stone, pose: lowest_first[Int(where_to) % 8] }) else continue
+    games.push(game)
+  }
+
+  games
+}
+
+test "what's shut in or out of reach is all the room that a lost game's stones can't get to" (
+  choices: [(u8, u8); 3],
+) {
+  for game in played(1, choices) {
+    if verdict(game) != :no_way_in { continue }
+    marked = out_of_reach(game)
+    within_reach = game.space.room_below(game.puzzle.mark) - waste(game).hollow_cells - marked.size
+    expect 0 <= within_reach < shortfall(game)
+    expect within_reach == 0 or can_reach(game, within_reach)
+    expect not can_reach(game, within_reach + 1)
+
+    // This is the search by real moves, which shares none of leeway.stet.
+    for stone in game.bank {
+      for pose in route.poses(game.space, stone) {
+        cells = stone.cells(pose)
+        expect cells.any(cell => cell.y >= game.space.rim) or not cells.any(it => marked.has(it))
+      }
+    }
+  }
+}
+
 test "a game that follows the plan is never called hopeless" {
   puzzle = levels.all[each(0..levels.all.size)].puzzle
   var game = Game(puzzle)
@@ -76,12 +118,8 @@ test "a game that follows the plan is never called hopeless" {
 }
 
 test "a game that's called hopeless is never won afterward" (choices: [(u8, u8); 6]) {
-  var game = Game(levels.all[1].puzzle), is_hopeless = false
-  for (which, where_to) in choices {
-    if game.bank.is_empty() or game.is_won() { break }
-    stone = game.bank[Int(which) % game.bank.size]
-    lowest_first = route.poses(game.space, stone).sorted_by(pose => pose.at.y)
-    game = route.seated(game, Seat { stone, pose: lowest_first[Int(where_to) % 8] }) else continue
+  var is_hopeless = false
+  for game in played(2, choices) {
     expect not (is_hopeless and game.is_won())
     is_hopeless = is_hopeless or verdict(game) is not :thirsty | :drinking
   }
