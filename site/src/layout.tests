@@ -80,7 +80,19 @@ test "everything fits once the game is lost, in dark mode" {
   tab.set_dark_mode(true)
   pick(tab, "brick")
   keys(tab, ".")
-  expect tab.is_visible("Still thirsty") and faults(tab) == []
+  expect tab.is_visible("Out of reach") and faults(tab) == []
+}
+
+// In the narrowest panel, a figure with tenths makes its label wrap.
+test "everything fits when the report has its fourth line, and another line wraps" {
+  set_time_limit(120s)
+  tab = open_tab("/")
+  pick(tab, "pip")
+  keys(tab, "<.")
+  pick(tab, "bean")
+  keys(tab, "vvv<.")
+  expect tab.texts(css(".tally dd"))[1] == "0.7 squares"
+  expect tab.is_visible("Out of reach") and faults(tab) == []
 }
 
 // Where a button is in each window.

@@ -37,6 +37,9 @@ var path: List<Move> = []
 pub live is_over = @verdict != :thirsty
 pub live held: Stone? = @game.beak?.stone
 
+// It's none unless the game was lost for want of a way in.
+pub live out_of_reach: List<Cell>? = if @verdict == :no_way_in { outlook.out_of_reach(@game) } else { none }
+
 // Whatever replaces or changes the game has to bring these along.
 tested claim @game.puzzle == @level.puzzle
 tested claim @verdict == outlook.verdict(@game)

@@ -21,8 +21,19 @@
 .dry { background: repeating-linear-gradient(45deg, #c9c2b6 0 3px, #c5361b 3px 5px); }
 .hollow { background: repeating-linear-gradient(-45deg, #0f6f96 0 3px, #ffe9a8 3px 4.5px); }
 
+/* A white cross on the color of the water. */
+.out-of-reach {
+  --stroke: transparent 42%, #fff 42% 58%, transparent 58%;
+  padding: 3px;
+  background: linear-gradient(45deg, var(--stroke)) content-box, linear-gradient(-45deg, var(--stroke)) content-box, #0f6f96;
+}
+
 .next { display: flex; gap: 0.5rem; }
 .next button { flex: 1; min-height: 2.75rem; }
+
+/* With a fourth line the report closes up, so that it needs no more height than with three. */
+.report:has(.out-of-reach) { gap: 0.5rem; }
+.report:has(.out-of-reach) .tally { gap: 0; line-height: 1.35; }
 
 @keyframes rise {
   from { opacity: 0; translate: 0 0.5rem; }
@@ -32,4 +43,7 @@
   .report { gap: 0.4rem; }
   .verdict h3 { font-size: 1.3rem; }
   .tally { gap: 0; }
+  .report:has(.out-of-reach) { gap: 0.25rem; }
+  .report:has(.out-of-reach) .verdict { gap: 0.1rem; }
+  .report:has(.out-of-reach) :is(.verdict p, .tally) { line-height: 1.2; }
 }

@@ -19,7 +19,7 @@ pub view Report() {
       }
       <p>{words.moral(play.verdict, @game)}</p>
     </div>
-    <Tally game={@game}/>
+    <Tally game={@game} out_of_reach={play.out_of_reach?.size}/>
     <div class="next">
       if @is_won {
         <button class="primary" on.click={play.open(play.level.number + 1)}>"Next pitcher"</button>
@@ -33,7 +33,7 @@ pub view Report() {
   </section>
 }
 
-view Tally(game: Game) {
+view Tally(game: Game, out_of_reach: Size?) {
   live waste = outlook.waste(game)
 
   <dl class="tally">
@@ -49,6 +49,12 @@ view Tally(game: Game) {
       <dt><i class="key hollow"></i>{@waste.hollows.with_noun("hollow", "hollows")} " shut in"</dt>
       <dd>{words.squares(F64(@waste.hollow_cells))}</dd>
     </div>
+    if out_of_reach is some(count) {
+      <div>
+        <dt><i class="key out-of-reach"></i>"Out of reach"</dt>
+        <dd>{words.squares(F64(count))}</dd>
+      </div>
+    }
   </dl>
 }
 

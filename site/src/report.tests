@@ -5,6 +5,19 @@ with test_tabs
 
 fn tally(tab: BrowserTab) -> List<Text> { tab.texts(css(".tally dt, .tally dd")) }
 
+// The row and the column of each square that's marked out of reach. Rows count from 1.
+fn crosses(tab: BrowserTab) -> List<(Int, Int)> {
+  marks = "#scene .out-of-reach"
+  found = List.filled_by(tab.count(css(marks)), i => {
+    path = tab.attribute(css("#scene :nth-child({i + 1} of .out-of-reach)"), "d")
+      else panic("it isn't a path")
+    middle = path.split(' ').list().filter_map(word => word.to_float()?.floor().to_int())
+    (-middle[1], middle[0])
+  })
+
+  found.sorted()
+}
+
 // The finished pitcher is the one that's drawn in levels.stet. Three cells are shut in on the
 // right.
 test "a win with the fewest stones earns three feathers, and shows its hollow" {
@@ -54,8 +67,11 @@ test "a stone across the neck ends the game, with the whole belly gone to waste"
     "3 squares",
     "1 hollow shut in",
     "15 squares",
+    "Out of reach",
+    "0 squares",
   ]
 
+  expect crosses(tab) == []
   tab.press("n")
   expect whereabouts(tab, "boot") == [1, 0, 0]
   tab.click("Start over")
@@ -206,4 +222,58 @@ test "she drinks when the water is exactly at the line" {
   player.seat_twig(tab)
   expect player.gauge(tab)[0] == "0 squares" and player.depth(tab) == 4.0
   expect tab.is_visible("She drinks!") and tab.is_visible(role(:img, "3 of 3 feathers"))
+}
+
+test "room that's open to the neck but out of reach is counted and marked, even after a reload" {
+  tab = open_tab("/")
+  carry(tab, "pip", "vvvvvvvv<.")
+  expect crosses(tab) == []
+  carry(tab, "bean", "vvv<vvvv.")
+  for _ in 0..2 {
+    expect player.gauge(tab)[0] == "8 squares"
+    expect tally(tab)[4..] == ["0 hollows shut in", "0 squares", "Out of reach", "7 squares"]
+    expect crosses(tab) == [(1, 3), (1, 4), (2, 1), (2, 4), (2, 5), (3, 1), (3, 5)]
+    expect tab.count(css(".tally .key.out-of-reach")) == 1
+    tab.reload()
+  }
+}
+
+test "a square that's shut in isn't marked out of reach as well" {
+  tab = open_tab("/")
+  carry(tab, "loaf", "<vvvvvvvv.")
+  carry(tab, "pip", ".")
+  expect player.gauge(tab)[0] == "6 squares"
+  expect tally(tab)[4..] == ["1 hollow shut in", "5 squares", "Out of reach", "2 squares"]
+  expect crosses(tab) == [(2, 1), (3, 1)] and player.extent(tab, ".hollow") == (4, 0, 2, 3)
+}
+
+// The left end of row 4 is empty too, but it's above the stair's foot, and the bean can drop into
+// it.
+test "one stone can put the slipper's whole toe out of reach, until it's undone" {
+  tab = open_tab("/?pitcher=11")
+  carry(tab, "stair", "vvvvvvvvz.")
+  expect player.gauge(tab)[0] == "28 squares"
+  expect tally(tab)[4..] == ["0 hollows shut in", "0 squares", "Out of reach", "27 squares"]
+  rows = [(1, 3, 8), (2, 2, 9), (3, 3, 9), (4, 4, 6), (4, 8, 9), (5, 4, 4)]
+  expect crosses(tab) == rows.flat_map(
+    ((row, first, last)) => List.filled_by(last - first + 1, i => (row, first + i))
+  )
+  tab.click("Undo")
+  expect crosses(tab) == [] and not tab.is_visible("Out of reach")
+}
+
+test "no other ending has anything out of reach, and nor does a game in play" {
+  tab = open_tab("/")
+  carry(tab, "twig", ".")
+  expect tab.is_visible("Out of reach")
+  tab.click("Undo")
+  carry(tab, "boot", "vv>zz.")
+  expect tab.is_visible("There isn't enough stone left on the bank to lift the water to the line.")
+  expect not tab.is_visible("Out of reach") and crosses(tab) == []
+  tab.click("Undo")
+  player.seat_boot(tab)
+  player.seat_loaf(tab)
+  expect crosses(tab) == []
+  player.seat_twig(tab)
+  expect tab.is_visible("She drinks!") and not tab.is_visible("Out of reach") and crosses(tab) == []
 }

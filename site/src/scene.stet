@@ -34,7 +34,7 @@ pub view Scene(game: Game, label: Str) {
   >
     <Pitcher game={game} id={0} fall={play.fall else 0}>
       if play.fall is not none { <Bubbles key={game.seated.size} game={game}/> }
-      <Waste game={game} is_finished={play.is_over}/>
+      <Waste game={game} is_finished={play.is_over} out_of_reach={play.out_of_reach else []}/>
       if play.hinted is some(seat) {
         <path class="hint" d={outline.rounded(seat.cells(), depth: 0.06)}/>
       }

@@ -71,6 +71,12 @@ test "a cell is out of reach if it's open to the neck, but no stone that's left 
   expect out_of_reach(after("ti", seats)).is_empty()
 }
 
+test "a cell that a stone can still be seated in isn't out of reach, though the game is lost" {
+  game = route.replayed(levels.numbered(11).puzzle, [seat(:stair, 2, 3, turns: 1)])
+  expect verdict(game) == :no_way_in and not out_of_reach(game).has(Cell { x: 1, y: 3 })
+  expect route.seated(game, seat(:bean, 1, 3, turns: 1)) is not none
+}
+
 // The game after each choice of a stone, and of one of the eight lowest poses that it can get to.
 fn played(number: Int, choices: [(u8, u8)]) -> List<Game> {
   var game = Game(levels.numbered(number).puzzle), games = List<Game>()
