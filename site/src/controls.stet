@@ -36,7 +36,7 @@ pub fn press(key: KeyEvent) {
     :move(how) => play.move(how)
     :let_go => play.let_go()
     :put_back => play.put_back()
-    :undo => play.undo_seat()
+    :undo => play.undo()
     :hint => play.give_hint()
   }
 }
@@ -64,16 +64,14 @@ pub view StoneButtons() {
 }
 
 pub view GameButtons() {
-  live is_fresh = play.game.seated.is_empty()
-
   <div class="game-buttons">
-    <button class="ghost small" disabled={@is_fresh} on.click={play.undo_seat()}>
+    <button class="ghost small" disabled={not play.can_undo} on.click={play.undo()}>
       <Icon name={icons.undo_2}/>"Undo"
     </button>
     <button class="ghost small" on.click={play.give_hint()}>
       <Icon name={icons.lightbulb}/>"Hint"
     </button>
-    <button class="ghost small" disabled={@is_fresh} on.click={play.start_over()}>
+    <button class="ghost small" disabled={play.game.seated.is_empty()} on.click={play.start_over()}>
       <Icon name={icons.refresh_cw}/>"Start over"
     </button>
   </div>

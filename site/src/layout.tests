@@ -104,7 +104,7 @@ fn places(tab: BrowserTab, button: Str) -> List<BoundingBox> {
   })
 }
 
-// The panel's buttons change under the pointer, and Start over is the one that can't be undone.
+// The panel's buttons change under the pointer, and Start over is the one that empties the pitcher.
 test "Start over is never where Undo or Next pitcher is at another point in the game" {
   set_time_limit(120s)
   tab = player.resumed(1, 3)

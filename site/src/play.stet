@@ -10,6 +10,7 @@ import ./rules/outlook { Verdict }
 import ./rules/progress { Progress }
 import ./rules/puzzle { Seat }
 import ./rules/route
+import ./rules/sitting { Sitting }
 import ./rules/stones { Stone }
 import ./sound
 import ./words { News }
@@ -18,7 +19,8 @@ live saved = storage.slot("progress", Progress {})
 pub live progress = @saved.value
 
 pub var level: Level = levels.all[0]
-pub var game = Game(levels.all[0].puzzle)
+var sitting = Sitting(Game(levels.all[0].puzzle))
+pub live game = @sitting.game
 pub var news = News.fresh_start
 
 // This takes a search, so it's only worked out when the seated stones change.
@@ -35,6 +37,7 @@ var pull: Cell? = none
 var path: List<Move> = []
 
 pub live is_over = @verdict != :thirsty
+pub live can_undo = @sitting.can_undo()
 pub live held: Stone? = @game.beak?.stone
 
 // It's none unless the game was lost for want of a way in.
@@ -57,20 +60,15 @@ pub fn open(number: Int) {
 
 // A pitcher is always found as it was left.
 fn take_up(number: Int) {
-  chosen = levels.numbered(number)
-  start(chosen, @progress.seats_at(chosen.number))
+  @level = levels.numbered(number)
+  router.replace("?pitcher={@level.number}")
+  @sitting = Sitting(route.replayed(@level.puzzle, @progress.seats_at(@level.number)))
+  take_stock(words.news_of_seating(@game))
 }
 
 fn save() {
   (number, played) = (@level.number, copy @game)
   @saved.change(it => it.record(number, played))
-}
-
-fn start(level: Level, seats: [Seat]) {
-  router.replace("?pitcher={level.number}")
-  @level = level
-  @game = route.replayed(level.puzzle, seats)
-  take_stock(words.news_of_seating(@game))
 }
 
 // Brings everything else up to date, after the seated stones have changed.
@@ -83,7 +81,8 @@ fn take_stock(news: News) {
 }
 
 pub fn start_over() {
-  start(copy @level, [])
+  @sitting.start_over()
+  take_stock(:started_over)
   save()
 }
 
@@ -91,8 +90,8 @@ pub fn start_over() {
 pub fn pick_up(stone: Stone) {
   if @is_over or not @game.bank.has(stone) { return }
   drop_lead()
-  @game.put_back()
-  if not @game.pick_up(stone) { return }
+  @sitting.put_back()
+  if not @sitting.pick_up(stone) { return }
   @news = :picked_up(stone)
   sound.play(:pick)
 }
@@ -109,14 +108,14 @@ pub fn pick_up_next() {
 pub fn put_back() {
   stone = @held else return
   drop_lead()
-  @game.put_back()
+  @sitting.put_back()
   @news = :put_back(stone)
 }
 
 pub fn move(how: Move) {
   stone = @held else return
   catch_up()
-  if @game.move(how) {
+  if @sitting.move(how) {
     @news = :picked_up(stone)
     if how is :turn(_) { sound.play(:turn) }
   } else if how is :turn(_) {
@@ -131,7 +130,7 @@ pub fn let_go() {
   stone = @held else return
   catch_up()
   rows = (@game.beak?.pose.at.y else 0) - (@game.landing()?.pose.at.y else 0)
-  if not @game.let_go() { return refuse(:would_stick_out(stone)) }
+  if not @sitting.let_go() { return refuse(:would_stick_out(stone)) }
 
   take_stock(words.news_of_seating(@game))
   @fall = rows
@@ -146,11 +145,13 @@ fn refuse(why: News) {
   sound.play(:refusal)
 }
 
-// A seated stone never moves, so this winds the whole game back to before it was picked up.
-pub fn undo_seat() {
-  stone = @game.seated.last()?.stone else return
-  @game.undo()
-  take_stock(:put_back(stone))
+// A seated stone never moves, so this winds the whole game back to before it was picked up. Just
+// after Start over, it brings back the game that was wiped.
+pub fn undo() {
+  if not @can_undo { return }
+  last = @game.seated.last()?.stone
+  @sitting.undo()
+  take_stock(if last is some(stone) { :put_back(stone) } else { words.news_of_seating(@game) })
   save()
 }
 
@@ -182,14 +183,14 @@ task follow_path {
 
   while not @path.is_empty() {
     await sleep(30ms)
-    if not @path.is_empty() { _ = @game.move(@path.remove(0)) }
+    if not @path.is_empty() { _ = @sitting.move(@path.remove(0)) }
   }
 }
 
 // A quick player turns a stone or lets it go while it's still on its way. They mean to do that
 // where they sent it.
 fn catch_up() {
-  for step in replace(edit @path, []) { _ = @game.move(step) }
+  for step in replace(edit @path, []) { _ = @sitting.move(step) }
 }
 
 fn drop_lead() {

@@ -24,7 +24,7 @@ pub view Report() {
       if @is_won {
         <button class="primary" on.click={play.open(play.level.number + 1)}>"Next pitcher"</button>
       } else {
-        <button class="primary" on.click={play.undo_seat()}>"Undo"</button>
+        <button class="primary" on.click={play.undo()}>"Undo"</button>
       }
       // It's on the right during play too, so a press that's meant for another button can't land on
       // it.

@@ -1,4 +1,4 @@
-import test_tabs { BrowserTab, css, open_blank_tab, open_tab }
+import test_tabs { BrowserTab, css, open_blank_tab, open_tab, role }
 import ./player { gauge, keys, pick, whereabouts }
 
 with test_tabs
@@ -62,7 +62,7 @@ test "a game is taken up again after a reload, and can still be undone" {
   expect gauge(tab) == ["7 squares", "1", "3"]
 }
 
-test "the stones that remain are drawn where they were seated, after Undo and after a reload" {
+test "the stones that remain are drawn where they were seated, after Undo, a reload or Start over" {
   set_time_limit(120s)
   tab = open_tab("/")
   pick(tab, "pip")
@@ -80,8 +80,9 @@ test "the stones that remain are drawn where they were seated, after Undo and af
   }
 
   tab.click("Start over")
-  keys(tab, "u")
   expect tab.count(css("#scene .pebble")) == 0 and tab.count(css(".bank .pebble")) == 5
+  keys(tab, "u")
+  expect ["pip", "boot", "loaf"].map(stone => player.pose(tab, stone)) == seats
 }
 
 test "a link opens its own pitcher, and a bad one opens the first" {
@@ -123,6 +124,96 @@ test "a finished pitcher is found as it was left, until Start over empties it fo
   tab.click("Start over")
   choose(tab, "The Amphora")
   choose(tab, "The Milk Jug")
+  expect gauge(tab) == ["11 squares", "0", "3"]
+}
+
+fn wiped_jug() -> BrowserTab {
+  tab = open_tab("/")
+  player.seat_boot(tab)
+  player.seat_loaf(tab)
+  tab.click("Start over")
+  tab
+}
+
+test "Undo takes back Start over, and that game is the one that's kept" {
+  set_time_limit(120s)
+  tab = wiped_jug()
+  expect gauge(tab) == ["11 squares", "0", "3"] and tab.is_disabled("Start over")
+  expect player.news(tab) == "The pitcher is empty again. Undo brings your stones back."
+  pick(tab, "boot")
+  keys(tab, "u")
+  for is_reloaded in [false, true] {
+    if is_reloaded { tab.reload() }
+    expect ["boot", "loaf"].all(stone => whereabouts(tab, stone) == [0, 0, 1])
+    expect ["twig", "bean", "pip"].all(stone => whereabouts(tab, stone) == [1, 0, 0])
+    expect ["boot", "loaf"].map(stone => player.pose(tab, stone))
+      == [(3.0, 0.0, 0.0), (1.0, 1.0, 0.0)]
+    expect gauge(tab) == ["3 squares", "2", "3"]
+  }
+
+  tab.click("Undo")
+  expect whereabouts(tab, "loaf") == [1, 0, 0] and gauge(tab) == ["7 squares", "1", "3"]
+}
+
+test "Undo brings back a win with its report, and the shelf keeps its feathers throughout" {
+  set_time_limit(120s)
+  tab = open_tab("/")
+  win_first(tab)
+  for button in ["Start over", "Undo"] {
+    tab.click(button)
+    tab.click("Pitchers")
+    expect tab.is_visible("The Milk Jug, 3 of 3 feathers")
+    tab.click("Close")
+  }
+
+  expect tab.is_visible("She drinks!") and tab.is_visible(role(:img, "3 of 3 feathers"))
+  expect tab.texts(css(".tally dd"))[0] == "3 of 5"
+}
+
+test "U brings back a loss with its marks, though the button that had the focus has gone" {
+  set_time_limit(120s)
+  tab = open_tab("/?pitcher=11")
+  pick(tab, "stair")
+  keys(tab, "vvvvvvvvz.")
+  tab.click("Start over")
+  expect tab.count(css("#scene .out-of-reach")) == 0
+  keys(tab, "u")
+  expect tab.is_visible("Out of reach") and tab.count(css("#scene .out-of-reach")) == 27
+}
+
+test "a wiped game can still be brought back after anything that seats no stone" {
+  set_time_limit(120s)
+  tab = wiped_jug()
+  pick(tab, "boot")
+  keys(tab, ".")
+  tab.press("escape")
+  tab.click("Hint")
+  choose(tab, "The Milk Jug")
+  tab.click("Undo")
+  expect gauge(tab) == ["3 squares", "2", "3"] and tab.count(css(".hint")) == 0
+  tab.click("Undo")
+  expect gauge(tab) == ["7 squares", "1", "3"]
+}
+
+test "a wiped game is gone once a stone is seated, the page is reloaded or the pitcher is left" {
+  set_time_limit(120s)
+  tab = wiped_jug()
+  match each("seated", "reloaded", "left") {
+    "seated" => {
+      pick(tab, "pip")
+      keys(tab, ".")
+      tab.click("Undo")
+    }
+    "reloaded" => tab.reload()
+    else => {
+      choose(tab, "The Oil Flask")
+      expect tab.is_disabled("Undo")
+      choose(tab, "The Milk Jug")
+    }
+  }
+
+  expect tab.is_disabled("Undo")
+  keys(tab, "u")
   expect gauge(tab) == ["11 squares", "0", "3"]
 }
 

@@ -6,6 +6,7 @@ import ./rules/stones { Stone }
 
 pub type News =
   | fresh_start
+  | started_over
   | picked_up(Stone)
   | put_back(Stone)
   | no_room_to_turn(Stone)
@@ -31,6 +32,7 @@ pub fn news_of_seating(game: Game) -> News {
 pub fn News.sentence(self) -> Text {
   match self {
     :fresh_start => "Pick a stone from the bank. Raise the water to the gold line."
+    :started_over => "The pitcher is empty again. Undo brings your stones back."
     :picked_up(stone) =>
       "Drag the {stone.name} down the neck, tap it to turn it, and let go when it's in place."
     :put_back(stone) => "The {stone.name} is back on the bank."
