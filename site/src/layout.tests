@@ -95,6 +95,25 @@ test "everything fits when the report has its fourth line, and another line wrap
   expect tab.is_visible("Out of reach") and faults(tab) == []
 }
 
+// The crow's own box is far larger than she is, since her parts are turned inside it.
+const carried = "#scene .held .edge, .crow :is(.spread .wing, .tail, .plumage, .bill, .legs)"
+
+test "she doesn't cover the figures on an upright phone" {
+  set_time_limit(120s)
+  (pitcher, width, height, stone, moves) =
+    each((3, 390, 800, "snail", ""), (9, 360, 640, "brick", "z^^"))
+  tab = open_tab("/?pitcher={pitcher}")
+  tab.resize(width, height)
+  pick(tab, stone)
+  for done in 0..=moves.size {
+    if done > 0 { keys(tab, moves[done - 1..done]) }
+    wait(1s)
+    figures = tab.bounding_boxes(css(".gauge dt, .gauge dd"))
+    expect figures.size == 6 and not any_overlap(tab.bounding_boxes(css(carried)), figures)
+    expect is_inside(tab.bounding_box(css("#scene .held .edge")), tab.bounding_box(css(".game")))
+  }
+}
+
 // Where a button is in each window.
 fn places(tab: BrowserTab, button: Str) -> List<BoundingBox> {
   wait(1s)
