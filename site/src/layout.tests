@@ -114,6 +114,67 @@ test "she doesn't cover the figures on an upright phone" {
   }
 }
 
+fn carrying_faults_at(tab: BrowserTab, width: Int, height: Int) -> List<Text> {
+  tab.resize(width, height)
+  window = BoundingBox { x: 0.0, y: 0.0, width: F64(width), height: F64(height) }
+  stone = tab.bounding_box(css("#scene .held .edge"))
+  var faults = List<Text>()
+  if tab.bounding_boxes(css(".gauge dt, .gauge dd")).size != 6 { faults.push("a figure is hidden") }
+  if any_overlap(tab.bounding_boxes(css(carried)), tab.bounding_boxes(css(words))) {
+    faults.push("words are covered")
+  }
+
+  if not is_inside(stone, window)
+      or any_overlap([stone], tab.bounding_boxes(css(".panel, .tools"))) {
+    faults.push("the stone is out of view")
+  }
+
+  faults.map(fault => "{width} by {height}: {fault}")
+}
+
+// These are the smallest pitchers, the biggest, and those whose mouths are furthest to each side,
+// each with its longest stone. picture/stage.tests tries every pose, and other pitchers.
+test "wherever she carries a stone, the words can be read and the stone can be seen" {
+  set_time_limit(120s)
+  (pitcher, stone) = each((1, "boot"), (2, "spindle"), (3, "spindle"), (9, "crook"), (12, "bolt"))
+  tab = open_tab("/?pitcher={pitcher}")
+  pick(tab, stone)
+  var found = List<Text>()
+
+  // She goes round the edge of her range, with the stone's long end outward.
+  for moves in [">>>", "z", "<<<<<<", "z", "vv"] {
+    keys(tab, moves)
+    wait(1s)
+    found.append(windows.flat_map(((width, height)) => carrying_faults_at(tab, width, height)))
+  }
+
+  expect found == []
+}
+
+// Pointing fails if anything is in front of the picture there.
+test "a stone at the top corner of her range takes a tap and a drag in every window" {
+  set_time_limit(120s)
+  tab = open_tab("/?pitcher=9")
+  pick(tab, "crook")
+  keys(tab, "z<<<")
+  for (width, height) in windows {
+    tab.resize(width, height)
+    wait(1s)
+    tab.point_at(css("#scene"), -0.5, -14.5)
+    tab.pointer_down()
+    tab.pointer_up()
+    expect player.pose(tab, "crook") == (-1.0, 12.0, 0.0)
+    keys(tab, "z")
+    wait(1s)
+    tab.pointer_down()
+    tab.point_at(css("#scene"), 2.5, -14.5)
+    tab.pointer_up()
+    wait(1s)
+    expect player.pose(tab, "crook") == (2.0, 12.0, -90.0)
+    keys(tab, "<<<")
+  }
+}
+
 // Where a button is in each window.
 fn places(tab: BrowserTab, button: Str) -> List<BoundingBox> {
   wait(1s)

@@ -1,0 +1,48 @@
+import ../rules/carry { Move }
+import ../rules/levels
+import ../rules/stones { Pose }
+
+// How far she reaches from her feet as she hovers, measured in Chromium with her wings up.
+const to_wing_tip = 3.85
+const to_tail_tip = 2.72
+const to_beak_tip = 2.45
+
+const moves: List<Move> = [
+  :slide(:down), :slide(:up), :slide(:left), :slide(:right), :turn(:left), :turn(:right),
+]
+
+// The page keeps its words above the frame or to its left, and its buttons outside it.
+fn expect_in_frame(game: Game, frame: Frame) {
+  for cell in game.beak?.cells() else [] {
+    expect frame.left <= F64(cell.x) and F64(cell.x + 1) <= frame.left + frame.width
+    expect frame.top <= -F64(cell.y + 1)
+  }
+
+  her = bird(game)
+  expect frame.top <= her.feet.y - to_wing_tip
+  expect frame.left <= her.feet.x - (if her.tail == :left { to_tail_tip } else { to_beak_tip })
+}
+
+// Takes each stone to every pose that it can get to in the empty pitcher.
+fn expect_always_in_frame(number: Int) {
+  puzzle = levels.numbered(number).puzzle
+  frame = Frame.for_play(puzzle.pitcher)
+  for stone in puzzle.stones {
+    var start = Game(puzzle)
+    expect start.pick_up(stone)
+    var waiting: List<Game> = [start], seen = Set<Pose>()
+    while waiting.pop() is some(game) {
+      if not seen.add((game.beak?.pose else panic("her beak is empty")).wrapped()) { continue }
+      expect_in_frame(game, frame)
+      for move in moves {
+        var next = copy game
+        if next.move(move) { waiting.push(next) }
+      }
+    }
+  }
+}
+
+test "the frame holds the stone wherever it's carried, and she never passes its top or its left" {
+  set_time_limit(120s)
+  expect_always_in_frame(each(1..=40))
+}
