@@ -67,7 +67,7 @@ h2, h3 { font-family: var(--font-heading); }
 .masthead { grid-area: masthead; padding: 1.5rem 0 0 2rem; }
 .masthead h1 { font-size: 1.15rem; font-style: italic; letter-spacing: 0; color: var(--soft-ink); }
 
-.tools { grid-area: tools; z-index: 2; display: flex; align-items: start; justify-content: end; gap: 0.4rem; padding: 1.2rem 1.5rem 0 0; }
+.tools { grid-area: tools; place-self: start end; z-index: 2; display: flex; align-items: start; gap: 0.4rem; padding: 1.2rem 1.5rem 0 0; }
 .game .tools > button { background: var(--paper); }
 
 .brief { grid-area: brief; padding: 0.5rem 0 0 2rem; }
@@ -97,7 +97,8 @@ h2, h3 { font-family: var(--font-heading); }
 .news { min-height: 2.7em; margin: 0; font: 1.05rem / 1.35 var(--font-heading); }
 .news.refusal { color: light-dark(#a3250f, #ffb09a); }
 
-.stage { grid-area: stage; z-index: 1; min-height: 0; padding-top: 3.5dvh; margin-bottom: -0.7rem; }
+/* The crow flies right up to its edges, so it mustn't overlap any words. */
+.stage { grid-area: stage; z-index: 1; min-height: 0; margin-bottom: -0.7rem; }
 
 .ground {
   grid-area: ground;
@@ -111,29 +112,29 @@ h2, h3 { font-family: var(--font-heading); }
   * { animation: none !important; transition: none !important; }
 }
 
-/* On a phone or a tall window, everything is in one column, with the buttons under the thumbs. */
+/* On a phone or a tall window, everything is in one column, with the buttons under the thumbs. The names go beside the tools, which leaves the crow room to hover under the figures. */
 @media (max-width: 56rem) and (min-height: 30.01rem), (max-width: 34rem) {
   .game {
     grid-template:
       "masthead tools" auto
-      "brief brief" auto
+      "name tools" auto
+      "gauge gauge" auto
       "stage stage" minmax(0, 1fr)
       "ground ground" auto
       "panel panel" auto
       / minmax(0, 1fr) auto;
   }
 
-  .backdrop { grid-area: 1 / 1 / 4 / -1; padding-top: 38dvh; }
+  .backdrop { grid-area: 1 / 1 / 5 / -1; padding-top: 38dvh; }
   .sun { left: 12%; top: max(32%, 5vmin + 0.5rem); }
-  .masthead { align-self: center; padding: 0.4rem 0 0 1rem; }
-  .masthead h1 { font-size: 1rem; }
+  .masthead { padding: 0.3rem 0 0 1rem; }
+  .masthead h1 { margin: 0; font-size: 0.8rem; line-height: 1.2; }
   .tools { padding: 0.4rem 0.6rem 0 0; }
-  .brief { padding: 0 1rem; }
-  .brief h2 { font-size: 1.4rem; }
+  .brief { display: contents; }
+  .brief h2 { grid-area: name; margin: 0 0.3rem 0 1rem; font-size: clamp(0.95rem, 11.5vw - 1.5rem, 1.4rem); }
   .story { display: none; }
-  .gauge { display: flex; justify-content: space-between; max-width: 30rem; margin-top: 0.2rem; font-size: 0.85rem; }
+  .gauge { grid-area: gauge; display: flex; justify-content: space-between; max-width: 30rem; margin: 0.3rem 1rem 0; font-size: 0.85rem; line-height: 1.25; }
   .gauge div { display: block; border: 0; padding: 0; }
-  .stage { margin-top: -2rem; padding-top: 0; }
   .ground { min-height: 0; padding: 0.9rem 0.2rem 0.3rem; }
   .game:has(.report) .bank { display: none; }
   .panel { width: 100%; margin: 0; padding: 0.6rem 0.8rem 0.7rem; gap: 0.4rem; border-radius: 0; }
@@ -150,11 +151,13 @@ h2, h3 { font-family: var(--font-heading); }
     min-height: 20rem;
   }
 
-  .masthead, .story, .gauge div:nth-child(2) { display: none; }
+  .masthead, .story { display: none; }
   .brief { padding: 0.5rem 0 0.4rem 0.8rem; }
   .brief h2 { margin-bottom: 0.3rem; font-size: 1.2rem; }
+  .gauge { margin-right: 0.4rem; gap: 0.1rem; line-height: 1.25; }
+  .gauge div { padding-top: 0.1rem; }
   .tools { padding: 0.4rem 0.6rem 0 0; }
   .stage { margin: 0; padding: 0 0 0.4rem; }
   .ground { align-self: end; min-height: 0; padding: 0.3rem; border-top-right-radius: 18px; }
-  .panel { width: calc(100% - 0.5rem); margin-bottom: 0.4rem; padding: 0.6rem; gap: 0.4rem; }
+  .panel { justify-self: center; width: calc(100% - 0.5rem); margin-bottom: 0.4rem; padding: 0.6rem; gap: 0.4rem; }
 }

@@ -132,17 +132,19 @@ fn carrying_faults_at(tab: BrowserTab, width: Int, height: Int) -> List<Text> {
   faults.map(fault => "{width} by {height}: {fault}")
 }
 
-// These are the smallest pitchers, the biggest, and those whose mouths are furthest to each side,
-// each with its longest stone. picture/stage.tests tries every pose, and other pitchers.
+// These are the smallest pitchers, the biggest, the narrowest, and those whose mouths are furthest
+// to each side, each with its longest stone. picture/stage.tests tries every pose, and other
+// pitchers.
 test "wherever she carries a stone, the words can be read and the stone can be seen" {
-  set_time_limit(120s)
-  (pitcher, stone) = each((1, "boot"), (2, "spindle"), (3, "spindle"), (9, "crook"), (12, "bolt"))
+  set_time_limit(5m)
+  (pitcher, stone) =
+    each((1, "boot"), (2, "spindle"), (3, "spindle"), (9, "crook"), (12, "bolt"), (1619, "spindle"))
   tab = open_tab("/?pitcher={pitcher}")
   pick(tab, stone)
   var found = List<Text>()
 
   // She goes round the edge of her range, with the stone's long end outward.
-  for moves in [">>>", "z", "<<<<<<", "z", "vv"] {
+  for moves in [">>>vv", "^^z", "<<<<<<", "z", "vv"] {
     keys(tab, moves)
     wait(1s)
     found.append(windows.flat_map(((width, height)) => carrying_faults_at(tab, width, height)))
@@ -175,12 +177,44 @@ test "a stone at the top corner of her range takes a tap and a drag in every win
   }
 }
 
-// Where a button is in each window.
-fn places(tab: BrowserTab, button: Str) -> List<BoundingBox> {
+// How wide some pitchers are in each window, if no room is kept for the crow.
+const full_widths: List<(Int, List<F64>)> = [
+  (
+    1,
+    [
+      152.8, 198.4, 283.5, 443.2, 136.1, 101.2, 160.2, 188.7, 216.3, 238.8, 267.0, 239.1, 259.0,
+      351.3, 318.5, 328.5, 508.1,
+    ],
+  ),
+  (
+    3,
+    [
+      141.3, 189.7, 278.1, 489.2, 150.3, 107.1, 169.6, 199.7, 235.9, 260.5, 294.7, 264.0, 274.1,
+      371.7, 351.6, 362.6, 560.9,
+    ],
+  ),
+  (
+    1619,
+    [
+      100.2, 134.6, 200.7, 347.1, 106.6, 101.3, 160.3, 156.1, 169.4, 187.0, 209.1, 187.3, 259.1,
+      278.3, 249.4, 257.2, 397.9,
+    ],
+  ),
+]
+
+test "the room that she needs makes a pitcher smaller by a tenth at most" {
+  set_time_limit(120s)
+  (pitcher, widths) = full_widths[each(0..full_widths.size)]
+  tab = open_tab("/?pitcher={pitcher}")
+  for i, box in places(tab, css("#scene .clay")) { expect box.width >= 0.9 * widths[i] }
+}
+
+// Where something is in each window.
+fn places(tab: BrowserTab, target: Str) -> List<BoundingBox> {
   wait(1s)
   windows.map(((width, height)) => {
     tab.resize(width, height)
-    tab.bounding_box(button)
+    tab.bounding_box(target)
   })
 }
 

@@ -41,7 +41,11 @@ pub live can_undo = @sitting.can_undo()
 pub live held: Stone? = @game.beak?.stone
 
 // It's none unless the game was lost for want of a way in.
-pub live out_of_reach: List<Cell>? = if @verdict == :no_way_in { outlook.out_of_reach(@game) } else { none }
+pub live out_of_reach: List<Cell>? = if @verdict == :no_way_in {
+  outlook.out_of_reach(@game)
+} else {
+  none
+}
 
 // Whatever replaces or changes the game has to bring these along.
 tested claim @game.puzzle == @level.puzzle

@@ -21,7 +21,7 @@ pub var was_dragged = false
 
 fn cell_under(event: PointerEvent) -> Cell? {
   box = try page.rect("#scene")
-  frame = Frame.for_play(play.game.puzzle.pitcher)
+  frame = Frame.for_play(play.game.puzzle)
   point = frame.point_at(event.client_x - box.x, event.client_y - box.y, box.width, box.height)
   outline.cell_at(point)
 }

@@ -11,9 +11,9 @@ import ./pointing
 import ./rules/game { Game }
 
 pub view Scene(game: Game, label: Str) {
-  live pitcher = game.puzzle.pitcher
-  live frame = Frame.for_play(@pitcher)
-  live bird = stage.bird(game)
+  live puzzle = game.puzzle
+  live frame = Frame.for_play(@puzzle)
+  live bird = stage.bird(game, @frame)
 
   <svg
     id="scene"

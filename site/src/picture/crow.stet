@@ -8,6 +8,10 @@ pub type Stance = perched | hovering | drinking
 // Where the tip of her beak is while she hovers. It follows from the angles in crow.css.
 const hovering_beak = Point { x: -2.45, y: -0.9 }
 
+// How far she reaches from the tip of her beak while she hovers, with her wings up.
+pub const hovering_height = 3.0
+pub const hovering_length = 5.2
+
 // Where her feet have to be for her to hover with her beak at a point, and her tail to one side.
 pub fn feet_for_beak(beak: Point, tail: Side) -> Point {
   beak - Point { x: hovering_beak.x * tail.sign, y: hovering_beak.y }

@@ -6,6 +6,9 @@ import ./outline { Point }
 const wall = 0.85
 const samples_a_row = 4
 
+// As in pitcher.css.
+const handle_width = 0.62
+
 // How far the foot is below the floor of the hollow.
 pub const ground = 1.0
 
@@ -83,13 +86,32 @@ pub fn Pot.lip(self, side: Side) -> Point { @side(side)[@left.size - 1] }
 
 pub fn Pot.body(self) -> Text { outline.smooth_loop(@left + @right.reversed()) }
 
-// The handle runs from under the lip to the shoulder.
-pub fn Pot.handle(self) -> Text {
+// The handle runs from under the lip to the shoulder, and is drawn out toward `far`.
+data Handle { top: Point, bottom: Point, far: F64 }
+
+fn Pot.handle_curve(self) -> Handle {
   side = @side(@handle_side)
   out = Point { x: @handle_side.sign, y: 0.0 }
   top = side[side.size - 4] - out * 0.3
   bottom = side[side.size - 4 * samples_a_row - 2] - out * 0.3
-  far = max(top.x * out.x + 2.6, bottom.x * out.x + 1.5) * out.x
+  Handle { top, bottom, far: max(top.x * out.x + 2.6, bottom.x * out.x + 1.5) * out.x }
+}
+
+// How far out the pitcher goes on one side, with its handle, and a little to spare.
+pub fn Pot.outermost(self, side: Side) -> F64 {
+  var out = @side(side).map(point => point.x * side.sign).max() else 0.0
+  if side == @handle_side {
+    // A curve gets at most three quarters of the way to its control points.
+    Handle { top, bottom, far } = @handle_curve()
+    ends = max(top.x * side.sign, bottom.x * side.sign)
+    out = max(out, 0.25 * ends + 0.75 * far * side.sign + handle_width / 2.0)
+  }
+
+  (out + 0.1) * side.sign
+}
+
+pub fn Pot.handle(self) -> Text {
+  Handle { top, bottom, far } = @handle_curve()
   "M {top.text()} C {far} {top.y - 0.7} {far} {bottom.y - 1.0} {bottom.text()}"
 }
 

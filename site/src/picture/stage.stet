@@ -2,8 +2,10 @@
 import ../rules/carry { Carry }
 import ../rules/game { Game }
 import ../rules/grid { Cell }
+import ../rules/puzzle { Puzzle }
 import ../rules/route
 import ../rules/space { Space }
+import ../rules/stones { Pose, Stone }
 import ./crow { Stance }
 import ./outline { Point }
 import ./pot { Pot, Side }
@@ -23,8 +25,38 @@ pub fn Frame.around(pitcher: Space, headroom: F64) -> Frame {
   }
 }
 
-// This leaves room for the crow to hover with a stone.
-pub fn Frame.for_play(pitcher: Space) -> Frame { Frame.around(pitcher, 5.9) }
+// How far above the rim her beak goes, at most.
+const highest_beak = 3.85
+
+// How far her beak is from the middle of a cell that she holds by its side.
+const side_grip = 0.35
+
+// The pitcher may be made a tenth smaller at most. For the wheel's narrowest, that lets a stone's
+// tip pass the frame by about a quarter of a cell, and style.css leaves room for it.
+const most_growth = 1.11
+
+// This has room for the crow to hover, and for any of the stones wherever she carries it. The page
+// keeps its words and its buttons out of it.
+pub fn Frame.for_play(puzzle: Puzzle) -> Frame {
+  pitcher = puzzle.pitcher
+  shape = Pot(pitcher)
+  spread = space.leash + (puzzle.stones.map(arm).max() else 0)
+  left = min(shape.outermost(:left), F64(pitcher.mouth - spread))
+  right = max(shape.outermost(:right), F64(pitcher.mouth + spread + 1))
+
+  // It moves off center before it grows, since growing makes the pitcher smaller.
+  centered = Frame.around(pitcher, highest_beak + crow.hovering_height)
+  width = (right - left).clamp(centered.width, centered.width * most_growth)
+  spare = width - (right - left)
+  edge = if spare < 0.0 { left - spare / 2.0 } else { centered.left.clamp(left - spare, left) }
+  Frame { ..centered, left: edge, width }
+}
+
+// How many cells a stone can stick out from the one that it's held by.
+fn arm(stone: Stone) -> Int {
+  cells = stone.cells(Pose { at: Cell { x: 0, y: 0 } })
+  cells.map(cell => max(cell.x.abs(), cell.y.abs())).max() else 0
+}
 
 // The point that's drawn at a place in a box. The frame is as large as fits, and stands in the
 // middle of the box's bottom edge.
@@ -40,12 +72,9 @@ pub fn Frame.view_box(self) -> Text { "{@left} {@top} {@width} {@height}" }
 
 pub data Bird { stance: Stance, feet: Point, tail: Side }
 
-pub fn bird(game: Game) -> Bird {
+pub fn bird(game: Game, frame: Frame) -> Bird {
   pitcher = game.puzzle.pitcher
-  if game.beak is some(held) {
-    tail = roomier_side(pitcher)
-    return Bird { stance: :hovering, feet: crow.feet_for_beak(beak_over(held), tail), tail }
-  }
+  if game.beak is some(held) { return hovering(held, roomier_side(pitcher), frame) }
 
   tail = if game.is_won() { side_with_water(game) } else { roomier_side(pitcher) }
   feet = Point {
@@ -54,6 +83,25 @@ pub fn bird(game: Game) -> Bird {
   }
 
   Bird { stance: if game.is_won() { :drinking } else { :perched }, feet, tail }
+}
+
+fn hovering(held: Carry, usual_tail: Side, frame: Frame) -> Bird {
+  var beak = beak_over(held)
+
+  // A wide window has its words to the left of the frame, so she turns round before she gets there.
+  tail = if beak.x - side_grip - crow.hovering_length < frame.left {
+    Side.right
+  } else {
+    usual_tail
+  }
+
+  // She takes a stone by its side if its top is a cell too high for her.
+  highest = -F64(held.space.rim) - highest_beak
+  if beak.y < highest - 0.5 {
+    beak = Point { x: beak.x + side_grip * tail.sign, y: highest }
+  }
+
+  Bird { stance: :hovering, feet: crow.feet_for_beak(beak, tail), tail }
 }
 
 fn opening(pitcher: Space) -> List<Cell> {

@@ -18,7 +18,7 @@ fn expect_in_frame(game: Game, frame: Frame) {
     expect frame.top <= -F64(cell.y + 1)
   }
 
-  her = bird(game)
+  her = bird(game, frame)
   expect frame.top <= her.feet.y - to_wing_tip
   expect frame.left <= her.feet.x - (if her.tail == :left { to_tail_tip } else { to_beak_tip })
 }
@@ -26,7 +26,7 @@ fn expect_in_frame(game: Game, frame: Frame) {
 // Takes each stone to every pose that it can get to in the empty pitcher.
 fn expect_always_in_frame(number: Int) {
   puzzle = levels.numbered(number).puzzle
-  frame = Frame.for_play(puzzle.pitcher)
+  frame = Frame.for_play(puzzle)
   for stone in puzzle.stones {
     var start = Game(puzzle)
     expect start.pick_up(stone)

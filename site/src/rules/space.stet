@@ -3,7 +3,7 @@ import ./grid { Cell, Span }
 import ./stones { Pose }
 
 // How many columns the crow will fly to either side of the mouth.
-const leash = 3
+pub const leash = 3
 
 // `open` has the pitcher's cells that hold no stone. The rows from `rim` up are sky, and everything
 // else is solid. `mouth` is a column that the neck opens into.
