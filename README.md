@@ -43,6 +43,7 @@ These are proved for every pitcher and any order of play, for calls that return.
 - **A stone that's let go drops straight down** to the first thing that holds it up. The crow only keeps hold of it if it would stick out from there.
 - **Every stone is on the bank, in the beak or in the pitcher, exactly once.**
 - **A stone stays where it's seated.** It rests on something, is wholly inside the pitcher, and overlaps no other. Nothing that's done to a game shifts it. Undo takes out just the last stone, and Start over begins with none.
+- **Start over and then Undo gives back the same game,** with the same stones in the same seats and order, and the rest on the bank. Only seating a stone ends that offer, for as long as the pitcher stays open.
 - **A resumed game has its stones where they were saved,** in the same order, as far as the first that the search finds no way to seat. That it finds a way for every stone that was really played is only tested.
 - **Saving the game at one pitcher never changes the game that's kept at another,** or costs a win there.
 - **The crow never drinks while there's air under the line.**
@@ -50,6 +51,7 @@ These are proved for every pitcher and any order of play, for calls that return.
 - **No win takes fewer stones than "Fewest possible".**
 - **A loss is put down to a dry plug exactly when there is one.** The stones on the bank are only blamed while there's air under the line. They're called too little exactly when they couldn't fill that air, and that game can't be won without Undo.
 - **The stones are only said to have no way in when the game can't be won** without Undo, whatever is seated next.
+- **No stone can be seated in a square that's out of reach,** however play might go on without Undo. Those squares are just the empty ones under the line that aren't among the hollows, and that the search behind that loss finds no stone for. Each is counted once. Finding the hollows is only tested.
 
 These are checked as the page runs, on every call.
 
@@ -62,8 +64,10 @@ These are only tested.
 - The wheel never runs out of tries, and its pitchers hold their water in one pool. `stet test` throws a sample. slow/wheel.stet throws all 999,987, and should be run after any change to the wheel or to how stones move.
 - Hints lead to a win. A game that's lost to a plug can't be won, and one whose neck is blocked is called lost.
 - The hollows and the feathers are counted rightly, the best win is the one that's kept, and each pitcher opens with the game that's kept for it.
+- Only a loss for want of a way in shows what's out of reach. A reload, or opening another pitcher, ends the offer to undo Start over.
 - The page draws what the rules say, and its pointer, keys, buttons and saving work. The verdict that it shows is compared with the game's after every step of every page test.
-- The words, the buttons, the bank and the pitcher fit without overlapping, in seventeen windows from 320 by 568 to 1920 by 1080, and the moon is behind no words. That leaves out the crow. In the same windows both dialogs fit, and Start over is never where Undo or Next pitcher was. In other shapes of window, down to 320 by 280, no button is cut off, though the page may scroll.
+- The words, the buttons, the bank and the pitcher fit without overlapping, in seventeen windows from 320 by 568 to 1920 by 1080, and the moon is behind no words. In the same windows both dialogs fit, and Start over is never where Undo or Next pitcher was. In other shapes of window, down to 320 by 280, no button is cut off, though the page may scroll.
+- While the crow carries a stone, neither covers any words, and the stone is in view and takes taps and drags. That's tried round the edge of her range in the seventeen windows, for six pitchers, and against the picture's frame in every pose, for forty. Making room for her costs a pitcher a tenth of its size at most, which is measured for three.
 
 Nothing checks how the sounds sound, or how the animations move.
 
@@ -75,13 +79,13 @@ Nothing checks how the sounds sound, or how the animations move.
 - A seated stone can't be moved. Undo winds the whole game back by one stone, and like a hint it costs nothing.
 - Hints follow one known way to win. There are often others.
 - A game ends as soon as a dry plug is seated, or the bank plainly has too little stone, or none that can get to enough of the room. A game can be lost some stones before that shows, and only ends once it's plain.
-- The three figures and their labels can be read wherever the crow carries a stone, and the stone stays in plain view.
+- The three figures and their labels can be read wherever the crow carries a stone, and the stone stays in plain view. She may herself fly off the screen or behind the buttons on the right.
 
 ## The code
 
 | In site/src | What it has |
 |-|-|
-| rules/ | The rules, with no vars or views. The claims are mostly in carry.stet, water.stet, game.stet, route.stet, outlook.stet and leeway.stet, and rest on those about shapes in grid.stet and stones.stet. levels.stet has each pitcher as a drawing, and potter.stet makes more |
+| rules/ | The rules, with no vars or views. The claims are mostly in carry.stet, water.stet, game.stet, sitting.stet, route.stet, outlook.stet and leeway.stet, and rest on those about shapes in grid.stet and stones.stet. levels.stet has each pitcher as a drawing, and potter.stet makes more |
 | picture/ | The pitcher, the stones, the crow and the country, in SVG |
 | play.stet | The state of the game on the screen |
 | pointing.stet, controls.stet | The pointer, the buttons and the keys |
