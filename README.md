@@ -21,6 +21,7 @@ It's written in Stet, whose pages are experimental. It has only been tried in Ch
 | Let it sink into place | Let go | Space |
 | Put it back | Tap its dent in the bank | Escape |
 | Undo, or get a hint | Undo, Hint | U, H |
+| See the way to a place that glows | Show me | H |
 
 "Still to fill" counts the squares of air under the gold line, so at least that much more stone has to go under it. A stone in the beak counts as far as it has been dipped. It reads 0 only once the water is at the line or above.
 
@@ -28,9 +29,25 @@ A dry plug loses the game. If stone fills the row just under the line, and the w
 
 A win with the fewest stones possible earns three feathers, and each stone more costs one, down to one. The browser keeps your best win at each pitcher on the shelf, and your game at every pitcher, so each is found as you left it. If two tabs play the same pitcher, the game in the one that changed it last is kept.
 
-Start over empties the pitcher without asking, and Undo then brings the whole game back, with its report if it was over. That game is the one that's kept, and the next Undo takes out its last stone. A stone in the beak goes back on the bank first. The offer ends when a stone is seated, another pitcher is opened or the page is reloaded. Picking a stone up, putting it back and asking for a hint don't end it.
+Start over empties the pitcher without asking, and Undo then brings the whole game back, with its report if it was over. That game is the one that's kept, and the next Undo takes out its last stone. A stone in the beak goes back on the bank first. The offer ends when a stone is seated, another pitcher is opened or the page is reloaded. Picking a stone up, putting it back, Hint and Show me don't end it.
 
 When a game is lost because the stones can't get to enough of the room, the report counts the squares that are "Out of reach", even if there are none, and the picture marks each with a cross. Those are the empty squares under the line, wet or dry, that aren't in a hollow that's shut in, and that no stone on the bank could ever cover while it's wholly inside the pitcher. No other ending has that line or those marks, and nor does a game in play.
+
+### Hint and Show me
+
+Hint looks for a win from the stones that are seated. A stone in the beak counts as on the bank, and stays where it is. There are three answers.
+
+- **She finds a win.** Its next stone and place glow, and she says how many stones there are to go, counting that one. Following her hints from there wins, with no Undo, in no more stones than that. From an empty pitcher it earns three feathers.
+- **She's sure there's none,** and says "This can't be won as it stands." She never says so of a game that can be.
+- **She gives up,** and says "Your way may yet work."
+
+The last two name the fewest stones to undo that leave a game where she finds a win. With five stones or fewer on the bank she never gives up, and her win takes the fewest stones possible from there. With more, she may offer a longer win, or give up, but seldom.
+
+An answer takes three seconds at most on a desktop, and the page keeps responding. Meanwhile the news reads "The crow is thinking.", and asking again does nothing. Seating a stone, Undo, Start over or opening another pitcher drops the question. A hint never ends a game.
+
+The place glows until the seated stones change, and meanwhile the Hint button reads "Show me". That puts back any stone in the beak. She picks up the hinted stone above the mouth, carries it to its place by the fewest slides and turns, at four a second, and holds it there. Only the player lets go. Moving or turning the stone, taking hold of it, letting go, putting it back or picking another stops her where she is, and then acts as usual. So do Undo, Start over and opening another pitcher. Show me can be pressed again, and begins again above the mouth.
+
+Neither costs a feather, or changes the game that's kept.
 
 ## The rules, and what's proved
 
@@ -77,7 +94,6 @@ Nothing checks how the sounds sound, or how the animations move.
 - Water seeps round stones, so it has one level, and a hollow that's shut in still fills. That's why it's a waste: it holds water that could have been higher up. The crow can sip past a stone in the neck, and drinks even if stone shuts all of the water off from the mouth.
 - A stone that's let go sinks straight down, and doesn't tip or roll. The crow keeps hold of one that would stick out above the rim.
 - A seated stone can't be moved. Undo winds the whole game back by one stone, and like a hint it costs nothing.
-- Hints follow one known way to win. There are often others.
 - A game ends as soon as a dry plug is seated, or the bank plainly has too little stone, or none that can get to enough of the room. A game can be lost some stones before that shows, and only ends once it's plain.
 - The three figures and their labels can be read wherever the crow carries a stone, and the stone stays in plain view. She may herself fly off the screen or behind the buttons on the right.
 
