@@ -205,10 +205,10 @@ fn after_turn(space: Space, stone: Stone, pose: Pose, turn: Turn) -> Pose? {
   claim is_outcome_of_turn(result, space, stone, pose, turn)
 
   cells = stone.cells(pose)
-  pivots = cells.sorted_by(cell => cell != pose.at)
-  prove pivots[0] == pose.at
-  for tried, pivot in pivots {
-    invariant every other in pivots[..tried] {
+  in_order = pivots(stone, pose)
+  prove in_order[0] == pose.at
+  for tried, pivot in in_order {
+    invariant every other in in_order[..tried] {
       not has_room_to_turn(space, stone, pose, other, turn)
     }
 
@@ -224,6 +224,11 @@ fn after_turn(space: Space, stone: Stone, pose: Pose, turn: Turn) -> Pose? {
   }
 
   none
+}
+
+// The cells that a stone may turn about, in the order that they're tried.
+pub fn pivots(stone: Stone, pose: Pose) -> List<Cell> {
+  stone.cells(pose).sorted_by(cell => cell != pose.at)
 }
 
 pub fn fits(space: Space, stone: Stone, pose: Pose) -> Bool {

@@ -11,6 +11,9 @@ pub fn expect_fair(puzzle: Puzzle) {
 
   // The picture has the crow reach just this far down.
   expect puzzle.mark == puzzle.pitcher.rim - 2
+
+  // A hint's search has a bit for each cell.
+  expect puzzle.pitcher.open.size <= 64
 }
 
 fn expect_plan_wins(puzzle: Puzzle) {

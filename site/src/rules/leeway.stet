@@ -56,7 +56,7 @@ fn is_inside(space: Space, stone: Stone, pose: Pose) -> Bool {
 }
 
 // Every pose that some run of steps leads to from the neck.
-fn poses(space: Space, stone: Stone) -> List<Pose> {
+pub fn poses(space: Space, stone: Stone) -> List<Pose> {
   claim result.has(space.entry()) and has_no_way_out(result, space, stone)
 
   var found: List<Pose> = [space.entry()]

@@ -1,0 +1,44 @@
+// Slow, plain ways to play, which go by the game's own moves. The hints are compared with these.
+import random { Rng }
+import ./carry
+import ./game { Game }
+import ./outlook
+import ./puzzle { Puzzle, Seat }
+import ./route
+
+// Every place where a stone on the bank could be let go and stay.
+pub fn seats(game: Game) -> List<Seat> {
+  space = game.space
+  game.bank.flat_map(
+    stone => route.poses(space, stone)
+      .filter(pose => carry.after(space, stone, pose, :slide(:down)) is none)
+      .map(pose => Seat { stone, pose })
+      .filter(seat => seat.cells().all(cell => cell.y < space.rim))
+  )
+}
+
+pub fn after(game: Game, made: [Seat]) -> Game {
+  route.all_seated(game, made) else panic("a seat can't be reached")
+}
+
+// The game after each stone that a player seats, for as long as it's in play. Each seat is the
+// lowest of a few that are picked at random, and some players look at more of them than others.
+pub fn played(puzzle: Puzzle, seed: Int) -> List<Game> {
+  var rng = random.new(seed)
+  care = [1, 3, 10][rng.below(3)]
+  var game = Game(puzzle)
+  var games = List<Game>()
+  while lowest_of(care, seats(game), edit rng) is some(seat) {
+    game = after(game, [seat])
+    if outlook.verdict(game) != :thirsty { break }
+    games.push(game)
+  }
+
+  games
+}
+
+fn lowest_of(count: Int, choices: [Seat], edit rng: Rng) -> Seat? {
+  if choices.is_empty() { return none }
+  List.filled_by(count, _ => choices[rng.below(choices.size)])
+    .min_by(seat => 60 * seat.cells().sum(cell => cell.y) / seat.stone.bulk())
+}
