@@ -42,3 +42,30 @@ fn lowest_of(count: Int, choices: [Seat], edit rng: Rng) -> Seat? {
   List.filled_by(count, _ => choices[rng.below(choices.size)])
     .min_by(seat => 60 * seat.cells().sum(cell => cell.y) / seat.stone.bulk())
 }
+
+// How many more stones the shortest win takes, or none if there's no win. It tries every seat in
+// every order, and only leaves a game once the bank has too little stone.
+pub fn fewest_to_win(game: Game) -> Int? {
+  var games: List<Game> = [game]
+  for stones in 1..=game.bank.size {
+    var later = Map<(List<Text>, List<(Int, Int)>), Game>()
+    for earlier in games.filter(has_enough_stone) {
+      for seat in seats(earlier) {
+        bank = earlier.bank.filter(it => it != seat.stone).map(it => "{it.name}").sorted()
+        room = earlier.space.without(seat.cells()).open.map(cell => (cell.x, cell.y)).sorted()
+        if later.has((bank, room)) { continue }
+        next = after(earlier, [seat])
+        if next.is_won() { return stones }
+        later[(bank, room)] = next
+      }
+    }
+
+    games = later.values()
+  }
+
+  none
+}
+
+fn has_enough_stone(game: Game) -> Bool {
+  game.bank.sum(stone => stone.bulk()) + game.puzzle.water >= game.space.room_below(game.puzzle.mark)
+}
