@@ -1,4 +1,5 @@
 import icons { Icon }
+import site
 import widgets/tooltips { Tooltips }
 import ./bank { Bank }
 import ./controls { GameButtons, StoneButtons }
@@ -11,6 +12,8 @@ import ./scene { Scene }
 import ./shelf { Shelf }
 import ./sound
 import ./words
+
+const config = site.Config { wasm: ["site/src/rules/advice"] }
 
 view Page() {
   <main class="game" on.keydown={controls.press(event)}>

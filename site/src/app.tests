@@ -1,4 +1,4 @@
-import test_tabs { css, open_tab, role }
+import test_tabs { css, open_tab, role, wait }
 import ./player { depth, gauge, keys, news, pick, pose, whereabouts }
 
 with test_tabs
@@ -130,17 +130,18 @@ test "Undo brings a hopeless game back, and a refused stone isn't a step to undo
   expect gauge(tab) == ["11 squares", "0", "3"]
 }
 
-test "a hint outlines the next seat until a stone goes in, or says how far to undo" {
+test "a hint outlines the next seat until a stone goes in, and the next starts from there" {
   tab = open_tab("/")
   player.seat_boot(tab)
   tab.click("Hint")
-  expect news(tab) == "The crow has her eye on the loaf, for the place that glows."
+  expect news(tab) == "The crow has her eye on the loaf, for the place that glows. 2 stones to go."
   expect player.extent(tab, ".hint") == (1, 1, 2, 2)
   pick(tab, "pip")
   keys(tab, ".")
   expect tab.count(css(".hint")) == 0
   tab.press("h")
-  expect news(tab) == "Your way may yet work. To follow hers, undo 1 stone."
+  wait(1s)
+  expect news(tab) == "The crow has her eye on the twig, for the place that glows. 3 stones to go."
 }
 
 test "the keys leave the stone alone while the help is open" {

@@ -1,7 +1,8 @@
 // The game on the screen, and all that the player can do to it.
 import router
 import storage
-import ./rules/advice
+import worker
+import ./rules/advice { Advice }
 import ./rules/carry { Move }
 import ./rules/game { Game }
 import ./rules/grid { Cell }
@@ -78,6 +79,7 @@ fn save() {
 // Brings everything else up to date, after the seated stones have changed.
 fn take_stock(news: News) {
   drop_lead()
+  think.stop()
   @verdict = outlook.verdict(@game)
   @hinted = none
   @fall = none
@@ -161,9 +163,25 @@ pub fn undo() {
 
 pub fn give_hint() {
   if @is_over { return }
-  given = advice.advice(@game) else return
+  if advice.rest_of_plan(@game) is some(seats) { advise(:win(seats)) } else { think() }
+}
+
+// `take_stock` stops this, so an answer is always about the stones that are seated.
+action think() {
+  skip if running
+
+  @news = :thinking
+  (number, seats) = (@level.number, @game.seats())
+  if await worker.run(() => advice.advice_at(number, seats)) is some(given) {
+    advise(given)
+  } else {
+    @news = :cannot_think
+  }
+}
+
+fn advise(given: Advice) {
   @news = :advised(given)
-  if given is :seat(seat) { @hinted = seat }
+  if given is :win(seats) { @hinted = seats[0] }
 }
 
 // Sends the stone as near to a cell as it can slide.

@@ -49,6 +49,11 @@ pub fn resumed(pitcher: Int, stones: Int) -> BrowserTab {
   tab
 }
 
+pub fn choose(tab: BrowserTab, pitcher: Str) {
+  tab.click("Pitchers")
+  tab.click(css(".choice[aria-label^=\"{pitcher},\"]"))
+}
+
 pub fn news(tab: BrowserTab) -> Text { tab.texts(css(".news")).join("") }
 pub fn gauge(tab: BrowserTab) -> List<Text> { tab.texts(css(".gauge dd")) }
 

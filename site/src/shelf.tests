@@ -1,5 +1,5 @@
 import test_tabs { BrowserTab, css, open_blank_tab, open_tab, role }
-import ./player { gauge, keys, pick, whereabouts }
+import ./player { choose, gauge, keys, pick, whereabouts }
 
 with test_tabs
 
@@ -93,11 +93,6 @@ test "a link opens its own pitcher, and a bad one opens the first" {
   expect name(tab) == "The Leaning Ewer" and gauge(tab)[1] == "0"
   tab.visit("/?pitcher={each("0", "-4", "jug", "9223372036854775807")}")
   expect name(tab) == "The Milk Jug"
-}
-
-fn choose(tab: BrowserTab, pitcher: Str) {
-  tab.click("Pitchers")
-  tab.click(css(".choice[aria-label^=\"{pitcher},\"]"))
 }
 
 test "a game is still there after a look at another pitcher" {

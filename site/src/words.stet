@@ -14,6 +14,8 @@ pub type News =
   | sunk(Stone)
   | half_sunk(Stone)
   | left_dry(Stone)
+  | thinking
+  | cannot_think
   | advised(Advice)
 
 // The news of the stone that was seated last.
@@ -41,9 +43,13 @@ pub fn News.sentence(self) -> Text {
     :sunk(stone) => "The {stone.name} is right under, and all of it lifts the water."
     :half_sunk(stone) => "Only the wet part of the {stone.name} lifts the water, so far."
     :left_dry(stone) => "The {stone.name} is high and dry, and lifts nothing."
-    :advised(:seat(seat)) =>
-      "The crow has her eye on the {seat.stone.name}, for the place that glows."
-    :advised(:undo(stones)) =>
+    :thinking => "The crow is thinking."
+    :cannot_think => "The hint couldn't be loaded. Check your connection, and ask again."
+    :advised(:win(seats)) =>
+      "The crow has her eye on the {seats[0].stone.name}, for the place that glows. {seats.size.with_noun("stone", "stones")} to go."
+    :advised(:no_win(stones)) =>
+      "This can't be won as it stands. Undo {stones.with_noun("stone", "stones")}."
+    :advised(:gave_up(stones)) =>
       "Your way may yet work. To follow hers, undo {stones.with_noun("stone", "stones")}."
   }
 }
