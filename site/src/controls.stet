@@ -20,7 +20,7 @@ const with_stone: List<Command<Order>> = [
 const at_any_time: List<Command<Order>> = [
   Command { id: :next_stone, label: "Pick up the next stone", keys: "n" },
   Command { id: :undo, label: "Undo", keys: "u" },
-  Command { id: :hint, label: "Hint", keys: "h" },
+  Command { id: :hint, label: "Hint, or Show me", keys: "h" },
 ]
 
 pub const all: List<Command<Order>> = at_any_time + with_stone
@@ -37,13 +37,22 @@ pub fn press(key: KeyEvent) {
     :let_go => play.let_go()
     :put_back => play.put_back()
     :undo => play.undo()
-    :hint => play.give_hint()
+    :hint => give_hint()
   }
 }
 
-// The focus follows the stone, so that a second Space doesn't press whatever was clicked before.
 fn pick_up_next() {
   play.pick_up_next()
+  focus_on_held()
+}
+
+fn give_hint() {
+  play.give_hint()
+  focus_on_held()
+}
+
+// The focus follows the stone, so that a second Space doesn't press whatever was clicked before.
+fn focus_on_held() {
   if play.held is some(stone) { Window.focus("bank-{stone.name}") }
 }
 
@@ -69,7 +78,8 @@ pub view GameButtons() {
       <Icon name={icons.undo_2}/>"Undo"
     </button>
     <button class="ghost small" on.click={play.give_hint()}>
-      <Icon name={icons.lightbulb}/>"Hint"
+      <Icon name={icons.lightbulb}/>
+      if play.hinted is none { "Hint" } else { "Show me" }
     </button>
     <button class="ghost small" disabled={play.game.seated.is_empty()} on.click={play.start_over()}>
       <Icon name={icons.refresh_cw}/>"Start over"

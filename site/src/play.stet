@@ -30,6 +30,9 @@ pub var verdict = Verdict.thirsty
 // The seat that a hint has pointed out.
 pub var hinted: Seat? = none
 
+// This tells one pick-up from the next, even of the same stone.
+pub var pick_ups = 0
+
 // How far the last stone sank. It's none unless that stone has just been let go.
 pub var fall: Int? = none
 
@@ -52,6 +55,7 @@ pub live out_of_reach: List<Cell>? = if @verdict == :no_way_in {
 tested claim @game.puzzle == @level.puzzle
 tested claim @verdict == outlook.verdict(@game)
 tested claim if @held is none { @path.is_empty() and @pull is none }
+tested claim if carry_in.running { @held is not none and @held == @hinted?.stone }
 
 // The address may name a pitcher. Otherwise it's the last one that was played.
 task resume {
@@ -98,6 +102,7 @@ pub fn pick_up(stone: Stone) {
   drop_lead()
   @sitting.put_back()
   if not @sitting.pick_up(stone) { return }
+  @pick_ups += 1
   @news = :picked_up(stone)
   sound.play(:pick)
 }
@@ -120,6 +125,7 @@ pub fn put_back() {
 
 pub fn move(how: Move) {
   stone = @held else return
+  take_over()
   catch_up()
   if @sitting.move(how) {
     @news = :picked_up(stone)
@@ -134,6 +140,7 @@ pub fn move(how: Move) {
 
 pub fn let_go() {
   stone = @held else return
+  take_over()
   catch_up()
   rows = (@game.beak?.pose.at.y else 0) - (@game.landing()?.pose.at.y else 0)
   if not @sitting.let_go() { return refuse(:would_stick_out(stone)) }
@@ -161,8 +168,10 @@ pub fn undo() {
   save()
 }
 
+// While a place glows, she shows the way to it.
 pub fn give_hint() {
   if @is_over { return }
+  if @hinted is some(seat) { return show_me(seat) }
   if advice.rest_of_plan(@game) is some(seats) { advise(:win(seats)) } else { think() }
 }
 
@@ -184,10 +193,40 @@ fn advise(given: Advice) {
   if given is :win(seats) { @hinted = seats[0] }
 }
 
+fn show_me(seat: Seat) {
+  // She never seats a stone, or changes the game that's kept.
+  claim never uses Game.let_go
+  claim never uses Storage.set
+
+  put_back()
+  pick_up(seat.stone)
+  stone = @game.beak else panic("a hinted stone is on the bank")
+  carry_in(seat.stone, route.way_to(stone, seat) else panic("a hinted place can be reached"))
+}
+
+action carry_in(stone: Stone, moves: List<Move>) {
+  restart if running
+
+  @news = :showing(stone)
+  for how in moves {
+    await sleep(250ms)
+    if @sitting.move(how) and how is :turn(_) { sound.play(:turn) }
+  }
+
+  @news = :shown(stone)
+}
+
+// If she's showing the way, she stops where she is and leaves the stone to the player.
+pub fn take_over() {
+  if carry_in.running and @held is some(stone) { @news = :picked_up(stone) }
+  carry_in.stop()
+}
+
 // Sends the stone as near to a cell as it can slide.
 pub fn lead(to: Cell) {
   stone = @held else return
   if @pull == to { return }
+  take_over()
   @pull = to
   @news = :picked_up(stone)
   find_path()
@@ -216,6 +255,7 @@ fn catch_up() {
 }
 
 fn drop_lead() {
+  carry_in.stop()
   @pull = none
   @path = []
 }

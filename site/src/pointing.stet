@@ -30,6 +30,7 @@ pub fn press(event: PointerEvent) {
   if event.button != main_button { return }
   @pointers.press(event)
   @grab = grab_at(event)
+  if @grab is not none { play.take_over() }
 }
 
 fn grab_at(event: PointerEvent) -> Cell? {

@@ -44,7 +44,7 @@ pub view Scene(game: Game, label: Str) {
       <Crow stance={@bird.stance} feet={@bird.feet} tail={@bird.tail}/>
       if game.beak is some(held) {
         if stage.thread(held) is some(thread) { <path class="thread" d={thread}/> }
-        <g class="held" key={held.stone}><Pebble stone={held.stone} pose={held.pose}/></g>
+        <g class="held" key={play.pick_ups}><Pebble stone={held.stone} pose={held.pose}/></g>
       }
     </Pitcher>
   </svg>

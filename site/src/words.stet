@@ -17,6 +17,8 @@ pub type News =
   | thinking
   | cannot_think
   | advised(Advice)
+  | showing(Stone)
+  | shown(Stone)
 
 // The news of the stone that was seated last.
 pub fn news_of_seating(game: Game) -> News {
@@ -51,6 +53,8 @@ pub fn News.sentence(self) -> Text {
       "This can't be won as it stands. Undo {stones.with_noun("stone", "stones")}."
     :advised(:gave_up(stones)) =>
       "Your way may yet work. To follow hers, undo {stones.with_noun("stone", "stones")}."
+    :showing(stone) => "Watch how the crow takes the {stone.name} in."
+    :shown(stone) => "Let go, and the {stone.name} is in its place."
   }
 }
 

@@ -55,6 +55,14 @@ pub fn toward(stone: Carry, target: Cell) -> List<Move> {
   moves_to(found, nearest)
 }
 
+// The fewest slides and turns that bring a stone to a seat, or none if it can't get there.
+pub fn way_to(stone: Carry, seat: Seat) -> List<Move>? {
+  cells = seat.cells()
+  found = explore(stone, all_moves)
+  end = try found.find_where(it => Seat { stone: stone.stone, pose: it.pose }.covers_just(cells))
+  moves_to(found, end)
+}
+
 // The game after a stone is carried from the bank to a seat, or none if it can't get there and
 // stay.
 pub fn seated(game: Game, seat: Seat) -> Game? {
@@ -72,10 +80,8 @@ pub fn seated(game: Game, seat: Seat) -> Game? {
   next.put_back()
   if not next.pick_up(seat.stone) { return none }
 
-  cells = seat.cells()
-  found = explore(try next.beak, all_moves)
-  end = try found.find_where(it => Seat { stone: seat.stone, pose: it.pose }.covers_just(cells))
-  for move in moves_to(found, end) {
+  moves = try way_to(try next.beak, seat)
+  for move in moves {
     invariant identical(next.puzzle, game.puzzle) and identical(next.seated, game.seated)
     invariant next.beak?.stone == seat.stone
 

@@ -1,4 +1,5 @@
 import ./levels
+import ./plain
 
 // The neck bends to the left, and a chamber on the right is cut off from it by clay.
 const bent = """
@@ -51,6 +52,34 @@ test "a replay stops at the first seat that can't be taken, though a later one c
   seats = [seat(:bean, 1, 0), seat(:twig, 6, 3), seat(:loaf, 3, 5)]
   expect replayed(new_game().puzzle, seats).seats() == seats[..1]
   expect replayed(new_game().puzzle, [seats[0], seats[2]]).seated.size == 2
+}
+
+// How few moves bring a stone to a seat, counted by rings of poses round the entry.
+fn fewest_moves(space: Space, to: Seat) -> Int {
+  var poses = Set.of([space.entry()])
+  var moves = 0
+  while not poses.any(pose => Seat { ..to, pose }.covers_just(to.cells())) {
+    for pose in poses.keys() {
+      poses.extend(all_moves.filter_map(it => carry.after(space, to.stone, pose, it)?.wrapped()))
+    }
+
+    moves += 1
+  }
+
+  moves
+}
+
+test "the way to each seat of a plan has no detours, and ends in that seat" {
+  set_time_limit(120s)
+  puzzle = levels.numbered(each(1..=13)).puzzle
+  var game = Game(puzzle)
+  for planned in puzzle.plan {
+    var held = Carry(planned.stone, game.space)
+    moves = way_to(held, planned) else panic("the plan can be played")
+    for move in moves { expect held.move(move) }
+    expect planned.covers_just(held.cells()) and moves.size == fewest_moves(game.space, planned)
+    game = plain.after(game, [planned])
+  }
 }
 
 // A stone is turned in the sky, led toward a cell, jiggled there and let go.
