@@ -155,6 +155,12 @@ test "the keys leave the stone alone while the help is open" {
   expect pose(tab, "pip") == (3.0, 8.0, 0.0)
 }
 
+test "the help explains the dry plug, Hint and Show me" {
+  tab = open_tab("/")
+  tab.click("How to play")
+  expect tab.texts(css("dialog li b"))[4..7] == ["A dry plug", "Hint", "Show me"]
+}
+
 test "the help can be opened and closed with the keyboard alone" {
   tab = open_tab("/")
   tab.press_in("How to play", "enter")

@@ -28,8 +28,20 @@ pub view Help(on.close) {
           "lifts the water. Water seeps round stones, but a stone can't get past another, so fill the side chambers first."
         </li>
         <li>
+          <b>"A dry plug "</b>
+          "loses the game. If stone fills the row just under the line, and the water only comes up to its underside, nothing can lift it further."
+        </li>
+        <li>
+          <b>"Hint "</b>
+          "looks for a win from your stones, and makes the next place glow. If she finds none, she says how many stones to undo."
+        </li>
+        <li>
+          <b>"Show me "</b>
+          "has her carry the stone to the place that glows, and hold it there until you let go. Move it to take over."
+        </li>
+        <li>
           <b>"Three feathers "</b>
-          "are for the fewest stones possible. Undo and hints cost nothing."
+          "are for the fewest stones possible. Undo, Hint and Show me cost nothing."
         </li>
       </ul>
       <shortcuts.Sheet commands={controls.all}/>
