@@ -1,4 +1,5 @@
-// Slow, plain ways to play, which go by the game's own moves. The hints are compared with these.
+// Slow, plain ways to play, which go by the game's own moves. The tests and slow/hints.stet compare
+// the hints with these, and the page doesn't use them.
 import random { Rng }
 import ./carry
 import ./game { Game }
