@@ -2,12 +2,17 @@
 .stone-buttons button { min-height: 3rem; padding-inline: 0.4rem; touch-action: manipulation; }
 .stone-buttons :global(kbd) { font-size: 0.7rem; }
 
-.game-buttons { display: flex; flex-wrap: wrap; justify-content: space-between; }
+/* These never wrap, since that would put Start over where Undo was. */
+.game-buttons { display: flex; justify-content: space-between; white-space: nowrap; }
+
+@media (min-width: 56.01rem) {
+  .game-buttons button { padding-inline: 0.3rem; gap: 0.3rem; }
+}
 
 @media (max-height: 30rem) {
   .stone-buttons { gap: 0.3rem; }
   .stone-buttons button { gap: 0.25rem; }
-  .game-buttons button { padding-inline: 0.3rem; }
+  .game-buttons button { padding-inline: 0.15rem; gap: 0.15rem; }
 }
 
 @media (hover: none) {

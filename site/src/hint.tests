@@ -1,6 +1,9 @@
 // Hint and Show me, on the page.
 import test_tabs { BrowserTab, becomes_true, css, open_tab, role, wait }
 import ./player { extent, gauge, keys, news, pick, pose, whereabouts }
+import ./rules/grid { Cell }
+import ./rules/puzzle { Seat }
+import ./rules/stones { Pose }
 
 with test_tabs
 
@@ -52,6 +55,21 @@ test "she says how many stones to undo" {
   expect hint(tab) == "This can't be won as it stands. Undo 1 stone."
 }
 
+// slow/hints.stet found this game.
+test "when she gives up, she says how far back she finds a win" {
+  set_time_limit(120s)
+  tab = player.resumed_with(12, [
+    Seat { stone: :hammer, pose: Pose { at: Cell { x: 8, y: 4 } } },
+    Seat { stone: :bolt, pose: Pose { at: Cell { x: 2, y: 0 } } },
+  ])
+
+  expect hint(tab) == "Your way may yet work. To follow hers, undo 2 stones." and not glows(tab)
+  tab.click("Undo")
+  expect hint(tab).ends_with("ndo 1 stone.") and not glows(tab)
+  tab.click("Undo")
+  expect stones_to_go(hint(tab)) == 9 and glows(tab)
+}
+
 test "the stone in the beak can be moved while she thinks, and asking again does nothing" {
   set_time_limit(120s)
   tab = jug_with_twig()
@@ -82,6 +100,16 @@ test "seating a stone, Undo, Start over or another pitcher drops the question" {
   wait(5s)
   expect news(tab) == said and said != thinking and not glows(tab)
   expect hint(tab).starts_with("The crow has her eye on") and glows(tab)
+}
+
+test "a question that's asked just after another was dropped gets its own answer" {
+  set_time_limit(120s)
+  tab = jug_with_twig()
+  pick(tab, "pip")
+  keys(tab, ".huh")
+  expect news(tab) == thinking
+  wait(1s)
+  expect news(tab) == loaf_hint
 }
 
 // Waits until she holds still.

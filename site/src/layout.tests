@@ -68,6 +68,25 @@ test "everything fits while a stone is in the beak, which has the longest news" 
   expect faults(tab) == []
 }
 
+// The hammer has the longest name in this pitcher, and it's the last stone of the plan but one.
+test "everything fits while a place glows, and no button moves to another row" {
+  set_time_limit(120s)
+  tab = player.resumed(12, 7)
+  before = places(tab, "Start over")
+  tab.click("Hint")
+  expect player.news(tab).contains("hammer") and tab.is_visible("Show me")
+  expect faults(tab) == []
+  expect places(tab, "Start over") == before
+  (undo, show) = (places(tab, "Undo"), places(tab, "Show me"))
+  for i, box in show {
+    expect box.y == undo[i].y and not any_overlap([box], [undo[i], before[i]])
+  }
+
+  tab.click("Show me")
+  wait(15s)
+  expect player.news(tab).starts_with("Let go") and faults(tab) == []
+}
+
 test "everything fits once the game is won" {
   set_time_limit(120s)
   tab = player.resumed(12, 9)

@@ -3,6 +3,7 @@ import json
 import test_tabs { BrowserTab, css, open_tab }
 import ./rules/levels
 import ./rules/progress { Attempt, Progress }
+import ./rules/puzzle { Seat }
 
 pub fn button_for(stone: Str) -> Text { css(".bank [aria-label^=\"The {stone},\"]") }
 pub fn pick(tab: BrowserTab, stone: Str) { tab.click(button_for(stone)) }
@@ -39,12 +40,12 @@ pub fn seat_twig(tab: BrowserTab) {
 
 // Opens a pitcher with the first stones of its plan already seated, as if from an earlier visit.
 pub fn resumed(pitcher: Int, stones: Int) -> BrowserTab {
-  seats = levels.numbered(pitcher).puzzle.plan
-  tab = open_tab("/")
-  tab.store(:local, "progress", json.encode(Progress {
-    latest: Attempt { pitcher, seats: seats[..stones] },
-  }))
+  resumed_with(pitcher, levels.numbered(pitcher).puzzle.plan[..stones])
+}
 
+pub fn resumed_with(pitcher: Int, seats: [Seat]) -> BrowserTab {
+  tab = open_tab("/")
+  tab.store(:local, "progress", json.encode(Progress { latest: Attempt { pitcher, seats } }))
   tab.visit("/")
   tab
 }
