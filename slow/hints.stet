@@ -1,6 +1,6 @@
 // Asks for a hint after each stone of many simulated games, and prints how often the crow gives up
 // and how long she takes. It also follows every hint to the end, and checks her answers against
-// trying every seat in every order. It takes about five minutes on four cores.
+// trying every seat in every order. It takes about six minutes on four cores.
 //
 //     stet build slow/hints.stet && tmp/hints
 import parallel

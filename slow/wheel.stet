@@ -27,7 +27,10 @@ fn main() -> u8 {
 fn is_sound(number: Int) -> Bool {
   level = levels.numbered(number)
   pitcher = level.puzzle.pitcher
-  level.number == number and level.puzzle.mark == pitcher.rim - 2 and is_one_pool(pitcher)
+  level.number == number
+    and level.puzzle.mark == pitcher.rim - 2
+    and is_one_pool(pitcher)
+    and pitcher.open.size <= 64  // A hint's search has a bit for each cell.
 }
 
 // Each row is one run of cells, and opens into the row below.

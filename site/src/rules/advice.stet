@@ -43,6 +43,11 @@ fn fewest_to_undo(game: Game) -> Int {
 }
 
 fn undone(game: Game, stones: Int) -> Game {
+  require 0 <= stones <= game.seated.size
+
+  claim identical(result.puzzle, game.puzzle) and result.beak is none
+  claim identical(result.seated, game.seated[..game.seated.size - stones])
+
   var earlier = copy game
   earlier.put_back()
   for _ in 0..stones { earlier.undo() }

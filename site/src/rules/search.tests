@@ -77,6 +77,16 @@ test "she never rules out a game that a pitcher's own plan goes on to win" {
   }
 }
 
+// The plain way is too slow for a full bank, but a win that it finds late in a game was there all
+// along.
+test "she never rules out a game that a player goes on to leave winnable" (pitcher: u8, seed: Int) {
+  set_time_limit(120s)
+  games = plain.played(levels.numbered(2 + Int(pitcher) % 19).puzzle, seed)
+  late = games.find_where(game => game.bank.size <= 4) else return
+  if plain.fewest_to_win(games[late]) is none { return }
+  for game in games[..late] { expect find(game, patience: 2000) is not :no_win }
+}
+
 // The least patience with which she finds a win, if it's no more than `most`.
 fn least_patience(game: Game, most: Int) -> Int? {
   if find(game, patience: most) is not :win(_) { return none }
