@@ -41,11 +41,18 @@ Hint looks for a win from the stones that are seated. A stone in the beak counts
 - **She's sure there's none,** and says "This can't be won as it stands." She never says so of a game that can be.
 - **She gives up,** and says "Your way may yet work."
 
-The last two name the fewest stones to undo that leave a game where she finds a win. With five stones or fewer on the bank she never gives up, and her win takes the fewest stones possible from there. With more, she may offer a longer win, or give up, but seldom.
+The last two name the fewest stones to undo that leave a game where she finds a win. With five stones or fewer on the bank she never gives up, and her win takes the fewest stones possible from there. With more, she may offer a longer win, or give up, but seldom. She keeps no memory of an earlier hint, so the same game always gets the same answer.
 
-An answer takes three seconds at most on a desktop, and the page keeps responding. Meanwhile the news reads "The crow is thinking.", and asking again does nothing. Seating a stone, Undo, Start over or opening another pitcher drops the question. A hint never ends a game.
+slow/hints.stet measures how often she gives up. It asks after each stone that a simulated player seats, in games that are still in play. Each seat is the lowest of one, three or ten that are picked at random.
 
-The place glows until the seated stones change, and meanwhile the Hint button reads "Show me". That puts back any stone in the beak. She picks up the hinted stone above the mouth, carries it to its place by the fewest slides and turns, at four a second, and holds it there. Only the player lets go. Moving or turning the stone, taking hold of it, letting go, putting it back or picking another stops her where she is, and then acts as usual. So do Undo, Start over and opening another pitcher. Show me can be pressed again, and begins again above the mouth.
+| Pitchers | Games | With over five stones on the bank | She found a win | Sure there's none | Gave up |
+|-|-:|-:|-:|-:|-:|
+| The shelf's | 3,404 | 2,332 | 2,471 | 916 | 17 (0.5%) |
+| 1,200 of the wheel's | 4,500 | 2,576 | 3,637 | 862 | 1 (0.02%) |
+
+An answer takes three seconds at most on a desktop, and the page keeps responding. The slowest of those games took 0.6 seconds in Chromium. The answer is immediate while the player has kept to the pitcher's own plan. Otherwise the news reads "The crow is thinking.", and asking again does nothing. Seating a stone, Undo, Start over or opening another pitcher drops the question. A hint never ends a game. The search is downloaded when it's first needed, and if that fails the news says so, and Hint can be pressed again.
+
+The place glows until the seated stones change, and meanwhile the Hint button reads "Show me". That puts back any stone in the beak. She picks up the hinted stone above the mouth, carries it to its place by the fewest slides and turns, at four a second, and holds it there. On the way the news reads "Watch how the crow takes the loaf in.", with that stone's name. Only the player lets go. Moving or turning the stone, taking hold of it, letting go, putting it back or picking another stops her where she is, and then acts as usual. So do Undo, Start over and opening another pitcher. Show me can be pressed again, and begins again above the mouth.
 
 Neither costs a feather, or changes the game that's kept.
 
@@ -69,24 +76,31 @@ These are proved for every pitcher and any order of play, for calls that return.
 - **A loss is put down to a dry plug exactly when there is one.** The stones on the bank are only blamed while there's air under the line. They're called too little exactly when they couldn't fill that air, and that game can't be won without Undo.
 - **The stones are only said to have no way in when the game can't be won** without Undo, whatever is seated next.
 - **No stone can be seated in a square that's out of reach,** however play might go on without Undo. Those squares are just the empty ones under the line that aren't among the hollows, and that the search behind that loss finds no stone for. Each is counted once. Finding the hollows is only tested.
+- **With five stones or fewer on the bank, she never gives up.** That counts one in the beak.
+- **The number to undo is the fewest that leaves a game where her search finds a win.** That the search misses no win is only tested.
+- **Show me never seats a stone, or saves anything.** It can only move a stone as a player does, so its path from the neck is clear. That the path ends at the place that glows is only tested.
 
 These are checked as the page runs, on every call.
 
 - The wheel wins each pitcher with its fewest stones before it offers it. It tries at most 200 for a number, and would then open the first pitcher on the shelf.
 - A saved game or win is played again by the rules as it's read.
+- A win that Hint has found is played to the end by the rules, in just the stones that she says, before its first place glows.
 
 These are only tested.
 
 - Each of the twelve pitchers on the shelf can be won with its fewest stones.
 - The wheel never runs out of tries, and its pitchers hold their water in one pool. `stet test` throws a sample. slow/wheel.stet throws all 999,987, and should be run after any change to the wheel or to how stones move.
-- Hints lead to a win. A game that's lost to a plug can't be won, and one whose neck is blocked is called lost.
+- She never says "can't be won" of a game that can be, and with five stones or fewer her win is the shortest. The tests compare her with trying every seat in every order, for up to four stones, and slow/hints.stet does for five. With more, they see that she never rules out a game that's known to go on to a win.
+- Following her hints wins in no more stones than she said, and from an empty pitcher in the fewest. After the Undos that she asks for, a place glows. slow/hints.stet follows every hint in the table above, and should be run after any change to the search or to how stones move.
+- Show me takes the fewest moves, and stops when the player steps in. A question that's dropped is never answered.
+- A game that's lost to a plug can't be won, and one whose neck is blocked is called lost.
 - The hollows and the feathers are counted rightly, the best win is the one that's kept, and each pitcher opens with the game that's kept for it.
 - Only a loss for want of a way in shows what's out of reach. A reload, or opening another pitcher, ends the offer to undo Start over.
 - The page draws what the rules say, and its pointer, keys, buttons and saving work. The verdict that it shows is compared with the game's after every step of every page test.
 - The words, the buttons, the bank and the pitcher fit without overlapping, in seventeen windows from 320 by 568 to 1920 by 1080, and the moon is behind no words. In the same windows both dialogs fit, and Start over is never where Undo or Next pitcher was. In other shapes of window, down to 320 by 280, no button is cut off, though the page may scroll.
 - While the crow carries a stone, neither covers any words, and the stone is in view and takes taps and drags. That's tried round the edge of her range in the seventeen windows, for six pitchers, and against the picture's frame in every pose, for forty. Making room for her costs a pitcher a tenth of its size at most, which is measured for three.
 
-Nothing checks how the sounds sound, or how the animations move.
+Nothing checks how the sounds sound, or how the animations move. How long an answer takes in a browser, and the news when the search can't be downloaded, were only tried by hand.
 
 ## Where the brief was silent
 
@@ -101,7 +115,7 @@ Nothing checks how the sounds sound, or how the animations move.
 
 | In site/src | What it has |
 |-|-|
-| rules/ | The rules, with no vars or views. The claims are mostly in carry.stet, water.stet, game.stet, sitting.stet, route.stet, outlook.stet and leeway.stet, and rest on those about shapes in grid.stet and stones.stet. levels.stet has each pitcher as a drawing, and potter.stet makes more |
+| rules/ | The rules, with no vars or views. The claims are mostly in carry.stet, water.stet, game.stet, sitting.stet, route.stet, outlook.stet and leeway.stet, and rest on those about shapes in grid.stet and stones.stet. levels.stet has each pitcher as a drawing, and potter.stet makes more. Hints come from advice.stet, search.stet and chart.stet, which run as Wasm in a worker, and plain.stet is the slow way that they're compared with |
 | picture/ | The pitcher, the stones, the crow and the country, in SVG |
 | play.stet | The state of the game on the screen |
 | pointing.stet, controls.stet | The pointer, the buttons and the keys |
