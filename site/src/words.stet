@@ -47,8 +47,7 @@ pub fn News.sentence(self) -> Text {
     :left_dry(stone) => "The {stone.name} is high and dry, and lifts nothing."
     :thinking => "The crow is thinking."
     :cannot_think => "The hint couldn't be loaded. Check your connection, and ask again."
-    :advised(:win(seats)) =>
-      "The crow has her eye on the {seats[0].stone.name}, for the place that glows. {seats.size.with_noun("stone", "stones")} to go."
+    :advised(:win(seats)) => "The crow has her eye on the {seats[0].stone.name}, for the place that glows. {seats.size.with_noun("stone", "stones")} to go."
     :advised(:no_win(stones)) =>
       "This can't be won as it stands. Undo {stones.with_noun("stone", "stones")}."
     :advised(:gave_up(stones)) =>

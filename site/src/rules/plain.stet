@@ -40,7 +40,8 @@ pub fn played(puzzle: Puzzle, seed: Int) -> List<Game> {
 
 fn lowest_of(count: Int, choices: [Seat], edit rng: Rng) -> Seat? {
   if choices.is_empty() { return none }
-  List.filled_by(count, _ => choices[rng.below(choices.size)])
+  List
+    .filled_by(count, _ => choices[rng.below(choices.size)])
     .min_by(seat => 60 * seat.cells().sum(cell => cell.y) / seat.stone.bulk())
 }
 
@@ -68,5 +69,6 @@ pub fn fewest_to_win(game: Game) -> Int? {
 }
 
 fn has_enough_stone(game: Game) -> Bool {
-  game.bank.sum(stone => stone.bulk()) + game.puzzle.water >= game.space.room_below(game.puzzle.mark)
+  game.bank.sum(stone => stone.bulk()) + game.puzzle.water
+    >= game.space.room_below(game.puzzle.mark)
 }
