@@ -11,6 +11,10 @@ There are twelve pitchers on the shelf. After those, the potter's wheel makes a 
 
 It's written in Stet, whose pages are experimental. It has only been tried in Chromium.
 
+## Open question
+
+**Should a swap put a stone where it fits, but could never be carried?** The ticket for swaps only asks that the new stone fits. The brief says that a stone can reach a spot only by a clear path from the neck, and that rule is kept. So a way of lying only counts if the player's own slides and turns could bring the stone there, held like that. In the Milk Jug, stand the twig on the floor in column 2, and lower the pip to column 3, row 1. The loaf would fit there, but can't get past the twig, so it starts above the mouth. Allowing it would also allow games that a reload can't play again, and wins that Hint has ruled out.
+
 ## How to play
 
 | To | With a mouse or a finger | With the keys |
@@ -19,6 +23,7 @@ It's written in Stet, whose pages are experimental. It has only been tried in Ch
 | Move it | Drag it, or tap where it should go | The arrows |
 | Turn it | Tap it, right-click, or use the turn buttons | Z and X |
 | Let it sink into place | Let go | Space |
+| Swap it for another | Tap the other on the bank | N |
 | Put it back | Tap its dent in the bank | Escape |
 | Undo, or get a hint | Undo, Hint | U, H |
 | See the way to a place that glows | Show me | H |
@@ -32,6 +37,14 @@ A win with the fewest stones possible earns three feathers, and each stone more 
 Start over empties the pitcher without asking, and Undo then brings the whole game back, with its report if it was over. That game is the one that's kept, and the next Undo takes out its last stone. A stone in the beak goes back on the bank first. The offer ends when a stone is seated, another pitcher is opened or the page is reloaded. Picking a stone up, putting it back, Hint and Show me don't end it.
 
 When a game is lost because the stones can't get to enough of the room, the report counts the squares that are "Out of reach", even if there are none, and the picture marks each with a cross. Those are the empty squares under the line, wet or dry, that aren't in a hollow that's shut in, and that no stone on the bank could ever cover while it's wholly inside the pitcher. No other ending has that line or those marks, and nor does a game in play.
+
+### Swapping stones
+
+A stone's spot is the square that it's held by. While that's inside the pitcher, tapping another stone on the bank, or pressing N, swaps them. The old stone goes back on the bank, and the new one is in the beak at once, at the same spot. It lies as it did on the bank, or else is turned right once, twice or three times, whichever is the first that fits and has a clear path from the neck. How the old stone was turned doesn't matter. If none of the four will do, it starts above the mouth, and the news says that it won't go there.
+
+If the old stone is still sliding to where it was sent, the spot is at the end of that slide. If the crow is showing the way, it's where she has got to. A stone starts above the mouth as usual if the beak was empty, if the spot is above the rim, if it's dragged from the bank, or for Show me.
+
+A swap moves no other stone. It never ends a game, changes the game that's kept, or ends the offer to undo Start over, and a place that glows goes on glowing.
 
 ### Hint and Show me
 
