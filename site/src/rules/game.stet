@@ -143,6 +143,24 @@ pub fn Game.put_back(edit self) {
   @bank.push(held.stone)
 }
 
+// Puts the stone in the beak back, and holds one from the bank above the mouth instead.
+pub fn Game.exchange(edit self, stone: Stone) {
+  require @beak is not none and @bank.has(stone)
+
+  claim @is_exchanged_from(old self, stone) and @beak?.pose == @space.entry()
+
+  @put_back()
+  _ = @bank.remove(@bank.find(stone) else panic("the stone is on the bank"))
+  @beak = Carry(stone, @space)
+}
+
+// Whether `stone` is in the beak, the one that was there is on the bank, and no other has moved.
+pub spec fn Game.is_exchanged_from(self, before: Game, stone: Stone) -> Bool {
+  @beak?.stone == stone and is_pitcher_unchanged(self, before) and every other: Stone {
+    @bank.has(other) == (other != stone and (before.bank.has(other) or before.beak?.stone == other))
+  }
+}
+
 // Returns false if the beak is empty, or if something is in the stone's way.
 pub fn Game.move(edit self, move: Move) -> Bool {
   claim @bank == old @bank and is_pitcher_unchanged(self, old self)

@@ -63,6 +63,20 @@ pub fn way_to(stone: Carry, seat: Seat) -> List<Move>? {
   moves_to(found, end)
 }
 
+// The moves that bring a stone to be held at a cell, or none if it can't get there. It ends up
+// turned right from how it lay on the bank as few times as it can be.
+pub fn way_to_spot(stone: Carry, spot: Cell) -> List<Move>? {
+  found = explore(stone, all_moves)
+  for right_turns in 0..4 {
+    wanted = Pose { at: spot, turns: -right_turns }.wrapped()
+    if found.find_where(it => it.pose.wrapped() == wanted) is some(end) {
+      return moves_to(found, end)
+    }
+  }
+
+  none
+}
+
 // The game after a stone is carried from the bank to a seat, or none if it can't get there and
 // stay.
 pub fn seated(game: Game, seat: Seat) -> Game? {

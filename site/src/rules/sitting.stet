@@ -1,6 +1,7 @@
 // A stay at one pitcher: the game that's being played, and any that Start over has just wiped.
-import ./carry { Move }
+import ./carry { Carry, Move }
 import ./game { Game }
+import ./route
 import ./stones { Stone }
 
 pub type Sitting { pub readonly game: Game, wiped: Game? }
@@ -26,6 +27,25 @@ pub fn Sitting.new(take game: Game) -> Sitting {
 pub fn Sitting.pick_up(edit self, stone: Stone) -> Bool { @game.pick_up(stone) }
 pub fn Sitting.put_back(edit self) { @game.put_back() }
 pub fn Sitting.move(edit self, move: Move) -> Bool { @game.move(move) }
+
+// Swaps the stone in the beak for one from the bank, held at the same spot. The new one is carried
+// there unseen, so it never gets anywhere that the player couldn't have taken it. Returns false,
+// and leaves it above the mouth, if there's no way.
+pub fn Sitting.swap(edit self, stone: Stone) -> Bool {
+  require @game.beak is not none and @game.bank.has(stone)
+
+  claim @game.is_exchanged_from(old @game, stone)
+  claim if not result { @game.beak?.pose == @game.space.entry() }
+
+  // Undo still does what it would have done.
+  claim identical(@wiped, old @wiped)
+
+  spot = @game.beak?.pose.at else panic("there's a stone in the beak")
+  @game.exchange(stone)
+  moves = route.way_to_spot(Carry(stone, @game.space), spot) else return false
+  for move in moves { _ = @game.move(move) }
+  true
+}
 
 pub fn Sitting.let_go(edit self) -> Bool {
   if not @game.let_go() { return false }
