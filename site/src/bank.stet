@@ -36,7 +36,7 @@ view Place(stone: Stone) {
     on.pointercancel={pointing.cancel(event)}
     on.click={
       if pointing.was_dragged and event.click_count > 0 { return }
-      if not @is_held { play.pick_up(stone) } else if event.click_count < 2 { play.put_back() }
+      if not @is_held { play.choose(stone) } else if event.click_count < 2 { play.put_back() }
     }
   >
     <Lying stone={stone} is_here={@is_here}/>

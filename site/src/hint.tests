@@ -298,7 +298,7 @@ test "another stone, Undo, Start over or another pitcher stops her too" {
   wait(10s)
   expect news(tab) == said and tab.count(css("#scene [data-stone=loaf]")) == 0
   expect glows(tab) == (button == player.button_for("pip"))
-  if glows(tab) { expect pose(tab, "pip") == (3.0, 8.0, 0.0) }
+  if glows(tab) { expect pose(tab, "pip") == (2.0, 3.0, 0.0) }
 }
 
 test "Space pressed twice after H doesn't press the button that was last clicked" {

@@ -96,7 +96,7 @@ pub fn start_over() {
   save()
 }
 
-// Any stone that's already in the beak goes back on the bank.
+// The stone starts above the mouth, and any that's already in the beak goes back on the bank.
 pub fn pick_up(stone: Stone) {
   if @is_over or not @game.bank.has(stone) { return }
   drop_lead()
@@ -107,12 +107,36 @@ pub fn pick_up(stone: Stone) {
   sound.play(:pick)
 }
 
-// Picks up the next stone along the bank, and goes round to the first after the last.
+// A stone that's chosen takes the place of one that's held inside the pitcher. Otherwise it's
+// picked up as usual.
+pub fn choose(stone: Stone) {
+  // That never seats a stone, changes the game that's kept, or touches the verdict or the hint.
+  claim never uses Game.let_go
+  claim never uses Storage.set
+  claim never uses take_stock
+
+  if @is_over or not @game.bank.has(stone) { return }
+  catch_up()
+  if @game.beak is some(beak) and beak.pose.at.y < @game.space.rim {
+    swap(beak.stone, stone)
+  } else {
+    pick_up(stone)
+  }
+}
+
+fn swap(first: Stone, second: Stone) {
+  drop_lead()
+  @news = if @sitting.swap(second) { :swapped(first, second) } else { :no_way_to_spot(second) }
+  @pick_ups += 1
+  sound.play(:pick)
+}
+
+// Chooses the next stone along the bank, and goes round to the first after the last.
 pub fn pick_up_next() {
   stones = @game.puzzle.stones
   after = if @held is some(held) { (stones.find(held) else 0) + 1 } else { 0 }
   if (stones[after..] + stones[..after]).first_where(stone => @game.bank.has(stone)) is some(next) {
-    pick_up(next)
+    choose(next)
   }
 }
 
@@ -248,8 +272,8 @@ task follow_path {
   }
 }
 
-// A quick player turns a stone or lets it go while it's still on its way. They mean to do that
-// where they sent it.
+// A quick player turns a stone, swaps it or lets it go while it's still on its way. They mean to do
+// that where they sent it.
 fn catch_up() {
   for step in replace(edit @path, []) { _ = @sitting.move(step) }
 }

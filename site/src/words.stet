@@ -8,6 +8,8 @@ pub type News =
   | fresh_start
   | started_over
   | picked_up(Stone)
+  | swapped(first: Stone, second: Stone)
+  | no_way_to_spot(Stone)
   | put_back(Stone)
   | no_room_to_turn(Stone)
   | would_stick_out(Stone)
@@ -39,6 +41,8 @@ pub fn News.sentence(self) -> Text {
     :started_over => "The pitcher is empty again. Undo brings your stones back."
     :picked_up(stone) =>
       "Drag the {stone.name} down the neck, tap it to turn it, and let go when it's in place."
+    :swapped(first, second) => "The {second.name} takes the {first.name}'s place."
+    :no_way_to_spot(stone) => "The {stone.name} won't go there, so it starts above the mouth."
     :put_back(stone) => "The {stone.name} is back on the bank."
     :no_room_to_turn(stone) => "There's no room here to swing the {stone.name} round."
     :would_stick_out(stone) => "The {stone.name} would stick out. Turn it, or lead it further in."
