@@ -155,10 +155,11 @@ test "the keys leave the stone alone while the help is open" {
   expect pose(tab, "pip") == (3.0, 8.0, 0.0)
 }
 
-test "the help explains the dry plug, Hint and Show me" {
+test "the help explains the swap, the dry plug, Hint and Show me" {
   tab = open_tab("/")
   tab.click("How to play")
-  expect tab.texts(css("dialog li b"))[4..7] == ["A dry plug", "Hint", "Show me"]
+  topics = tab.texts(css("dialog li b"))
+  expect topics[2] == "Swap it" and topics[5..8] == ["A dry plug", "Hint", "Show me"]
 }
 
 test "the help can be opened and closed with the keyboard alone" {

@@ -1,4 +1,4 @@
-.help { width: min(46rem, 100vw - 1.5rem); max-width: none; }
+.help { width: min(56rem, 100vw - 1.5rem); max-width: none; }
 h2 { font-size: 1.6rem; outline: none; }
 .parts { display: grid; grid-template-columns: 1.5fr 1fr; gap: 2rem; align-items: start; }
 ul { display: grid; gap: 0.6rem; margin: 0; padding-left: 1.1rem; }

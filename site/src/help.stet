@@ -21,6 +21,10 @@ pub view Help(on.close) {
           "to turn it. It needs room to swing, so it can't turn in a tight spot."
         </li>
         <li>
+          <b>"Swap it "</b>
+          "while it's in the pitcher, by tapping another on the bank or pressing N. The new stone takes its place, turned to fit, if it could be carried there."
+        </li>
+        <li>
           <b>"Let go, "</b> "and it sinks straight down to the dashed outline. There it stays."
         </li>
         <li>
