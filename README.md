@@ -75,10 +75,11 @@ These are proved for every pitcher and any order of play, for calls that return.
 
 - **The amount of water never changes.** The room under the surface is always exactly the water that the pitcher began with, and it never spills. That counts a stone that's still in the beak.
 - **Only the submerged part of a stone lifts the water.** Whether it's dipped in the beak or let go, a stone that's wholly above the surface changes nothing, and one with any part under it raises it. The level that's given to the picture is that surface, and the dry stone that's reported is what's above it, each to within a millionth of a square.
-- **A stone reaches a spot only by a clear path from the neck.** It starts above the mouth. Each move is a slide of one square or a quarter turn, and none passes through clay or an earlier stone. A stone keeps the shape of its sketch as it moves. In a turn, each of its squares sweeps every square of its ring about the pivot, from where it starts to where it lands.
+- **A stone reaches a spot only by a clear path from the neck.** It starts above the mouth, and so does one that's swapped in, which makes the trip unseen. Each move is a slide of one square or a quarter turn, and none passes through clay or an earlier stone. A stone keeps the shape of its sketch as it moves. In a turn, each of its squares sweeps every square of its ring about the pivot, from where it starts to where it lands.
 - **A stone moves as it's asked.** A slide goes that way, and a turn goes that way round, about the square that it's held by if there's room. A move is only refused if something is in the way, or if it would take the crow too far from the mouth. A turn is only refused if that's so about every square of the stone.
 - **A stone that's let go drops straight down** to the first thing that holds it up. The crow only keeps hold of it if it would stick out from there.
 - **Every stone is on the bank, in the beak or in the pitcher, exactly once.**
+- **After a swap the new stone is in the beak, the old one is on the bank, and no other has moved.** The offer to undo Start over is as it was, and choosing a stone never seats one or saves anything. Where the new stone is held, and how it's turned, are only tested.
 - **A stone stays where it's seated.** It rests on something, is wholly inside the pitcher, and overlaps no other. Nothing that's done to a game shifts it. Undo takes out just the last stone, and Start over begins with none.
 - **Start over and then Undo gives back the same game,** with the same stones in the same seats and order, and the rest on the bank. Only seating a stone ends that offer, for as long as the pitcher stays open.
 - **A resumed game has its stones where they were saved,** in the same order, as far as the first that the search finds no way to seat. That it finds a way for every stone that was really played is only tested.
@@ -105,6 +106,7 @@ These are only tested.
 - The wheel never runs out of tries, and its pitchers hold their water in one pool. `stet test` throws a sample. slow/wheel.stet throws all 999,987, and should be run after any change to the wheel or to how stones move.
 - She never says "can't be won" of a game that can be, and with five stones or fewer her win is the shortest. The tests compare her with trying every seat in every order, for up to four stones, and slow/hints.stet does for five. With more, they see that she never rules out a game that's known to go on to a win.
 - Following her hints wins in no more stones than she said, and from an empty pitcher in the fewest. After the Undos that she asks for, a place glows. slow/hints.stet follows every hint in the table above, and should be run after any change to the search or to how stones move.
+- A swap keeps the spot, and turns the new stone the first way that fits and has a path. The tests compare that with trying every key, at each spot that the bank's smallest stone can get to, in simulated games at thirteen pitchers. A swap leaves the game in play, and a place that glows still glowing.
 - Show me takes the fewest moves, and stops when the player steps in. A question that's dropped is never answered.
 - A game that's lost to a plug can't be won, and one whose neck is blocked is called lost.
 - The hollows and the feathers are counted rightly, the best win is the one that's kept, and each pitcher opens with the game that's kept for it.
