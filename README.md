@@ -71,27 +71,28 @@ Neither costs a feather, or changes the game that's kept.
 
 ## The rules, and what's proved
 
-These are proved for every pitcher and any order of play, for calls that return. The proofs are about the rules, and stop where the page calls them or draws their answers.
+These are proved for every pitcher and any order of play. The proofs cover what each rule does when it's used. That each key, tap and button uses the right rule and no other, that the page draws and words the answer rightly, and that nothing crashes or hangs, are only tested.
 
 - **The amount of water never changes.** The room under the surface is always exactly the water that the pitcher began with, and it never spills. That counts a stone that's still in the beak.
-- **Only the submerged part of a stone lifts the water.** Whether it's dipped in the beak or let go, a stone that's wholly above the surface changes nothing, and one with any part under it raises it. The level that's given to the picture is that surface, and the dry stone that's reported is what's above it, each to within a millionth of a square.
-- **A stone reaches a spot only by a clear path from the neck.** It starts above the mouth, and so does one that's swapped in, which makes the trip unseen. Each move is a slide of one square or a quarter turn, and none passes through clay or an earlier stone. A stone keeps the shape of its sketch as it moves. In a turn, each of its squares sweeps every square of its ring about the pivot, from where it starts to where it lands.
-- **A stone moves as it's asked.** A slide goes that way, and a turn goes that way round, about the square that it's held by if there's room. A move is only refused if something is in the way, or if it would take the crow too far from the mouth. A turn is only refused if that's so about every square of the stone.
+- **Only the submerged part of a stone lifts the water.** Whether it's dipped in the beak or let go, a stone that's wholly above the surface changes nothing, and one with any part under it raises it. The water's depth and the amount of dry stone are right to within a millionth of a square.
+- **A stone reaches a spot only by a clear path from the neck.** It starts above the mouth, keeps its shape, and moves by slides of one square and quarter turns. It never passes through clay or another stone, even in the middle of a turn. A stone that's swapped in makes the same trip, unseen.
+- **A stone moves as it's asked.** It turns about the square that it's held by if there's room, and otherwise about another of its squares. A move is only refused if something is in the way, or if it would take the crow too far from the mouth.
 - **A stone that's let go drops straight down** to the first thing that holds it up. The crow only keeps hold of it if it would stick out from there.
 - **Every stone is on the bank, in the beak or in the pitcher, exactly once.**
-- **After a swap the new stone is in the beak, the old one is on the bank, and no other has moved.** The offer to undo Start over is as it was, and choosing a stone never seats one or saves anything. Where the new stone is held, and how it's turned, are only tested.
-- **A stone stays where it's seated.** It rests on something, is wholly inside the pitcher, and overlaps no other. Nothing that's done to a game shifts it. Undo takes out just the last stone, and Start over begins with none.
-- **Start over and then Undo gives back the same game,** with the same stones in the same seats and order, and the rest on the bank. Only seating a stone ends that offer, for as long as the pitcher stays open.
-- **A resumed game has its stones where they were saved,** in the same order, as far as the first that the search finds no way to seat. That it finds a way for every stone that was really played is only tested.
+- **After a swap the new stone is in the beak, the old one is on the bank, and no other has moved.** A swap never seats a stone, saves anything, or ends the offer to undo Start over. Where the new stone is held, and how it's turned, are only tested.
+- **A stone stays where it's seated.** It rests on something, is wholly inside the pitcher, and overlaps no other. Undo takes out just the last stone, and Start over empties the pitcher.
+- **Start over and then Undo gives back the same game,** with the same stones in the same seats and order, and the rest on the bank. While the pitcher stays open, that offer lasts until it's used or a stone is seated.
+- **A resumed game has its stones where they were saved,** in the same order. Each is carried in again, and if no path is found for one, it and the later ones stay on the bank. That this never happens to a game that was really played is only tested.
 - **Saving the game at one pitcher never changes the game that's kept at another,** or costs a win there.
 - **The crow never drinks while there's air under the line.**
-- **"Still to fill" is 0 exactly when the water is at the line or above.** With her beak empty, that's exactly when she drinks. Otherwise it's the air under the line, or 1 if there's none.
+- **"Still to fill" is 0 exactly when the water is at the line or above.** With her beak empty, that's exactly when she drinks. While the water is lower, it's the air under the line, or 1 if there's none.
 - **No win takes fewer stones than "Fewest possible".**
-- **A loss is put down to a dry plug exactly when there is one.** The stones on the bank are only blamed while there's air under the line. They're called too little exactly when they couldn't fill that air, and that game can't be won without Undo.
+- **A loss is put down to a dry plug exactly when there is one.** Any other loss has air left under the line.
+- **The bank is said to have too little stone exactly when all of it couldn't fill the air under the line.** Such a game can't be won without Undo.
 - **The stones are only said to have no way in when the game can't be won** without Undo, whatever is seated next.
-- **No stone can be seated in a square that's out of reach,** however play might go on without Undo. Those squares are just the empty ones under the line that aren't among the hollows, and that the search behind that loss finds no stone for. Each is counted once. Finding the hollows is only tested.
-- **With five stones or fewer on the bank, she never gives up.** That counts one in the beak.
-- **The number to undo is the fewest that leaves a game where her search finds a win.** That the search misses no win is only tested.
+- **No stone can be seated in a square that's out of reach,** however play might go on without Undo. Each such square is empty, under the line and outside the hollows, and is counted once. That none is missed, and that the hollows are found rightly, are only tested.
+- **With five stones or fewer on the bank, Hint never gives up.** A stone in the beak counts as one of them.
+- **Hint asks for the fewest Undos after which she finds a win.** It isn't proved that she finds every win, even with five stones or fewer. So the truth of her "This can't be won as it stands" is only tested.
 - **Show me never seats a stone, or saves anything.** It can only move a stone as a player does, so its path from the neck is clear. That the path ends at the place that glows is only tested.
 
 These are checked as the page runs, on every call.
