@@ -1,0 +1,37 @@
+// Keys that are held down, or that the browser has a use for too.
+import test_tabs { BrowserTab, open_tab }
+import ./player { gauge, pick, pose, whereabouts }
+
+with test_tabs
+
+fn hold(tab: BrowserTab, key: Str, repeats: Int) {
+  tab.key_down(key)
+  for _ in 0..repeats { tab.key_repeat(key) }
+  tab.key_up(key)
+}
+
+test "holding U takes out just one stone, but an arrow goes on repeating" {
+  tab = open_tab("/")
+  player.seat_boot(tab)
+  player.seat_loaf(tab)
+  hold(tab, "u", 3)
+  for _ in 0..2 {
+    expect gauge(tab) == ["7 squares", "1", "3"] and whereabouts(tab, "loaf") == [1, 0, 0]
+    tab.reload()
+  }
+
+  pick(tab, "pip")
+  hold(tab, "down", 2)
+  expect pose(tab, "pip") == (3.0, 5.0, 0.0)
+}
+
+test "holding U after Start over brings the game back, and takes nothing out of it" {
+  tab = open_tab("/")
+  player.seat_boot(tab)
+  player.seat_loaf(tab)
+  tab.click("Start over")
+  hold(tab, "u", 3)
+  expect gauge(tab) == ["3 squares", "2", "3"]
+  tab.press("u")
+  expect whereabouts(tab, "boot") == [0, 0, 1] and whereabouts(tab, "loaf") == [1, 0, 0]
+}
