@@ -1,6 +1,6 @@
 // Keys that are held down, or that the browser has a use for too.
 import test_tabs { BrowserTab, open_tab }
-import ./player { gauge, pick, pose, whereabouts }
+import ./player { gauge, keys, pick, pose, whereabouts }
 
 with test_tabs
 
@@ -34,4 +34,18 @@ test "holding U after Start over brings the game back, and takes nothing out of 
   expect gauge(tab) == ["3 squares", "2", "3"]
   tab.press("u")
   expect whereabouts(tab, "boot") == [0, 0, 1] and whereabouts(tab, "loaf") == [1, 0, 0]
+}
+
+// The browser presses the button that has the focus for Enter and Space, so those can undo too.
+test "however long a key is held, it's just one Undo" {
+  set_time_limit(120s)
+  key = each("u", "enter", "space")
+  (state, before, after) = each(("in play", "2", "1"), ("wiped", "0", "2"), ("lost", "3", "2"))
+  tab = player.resumed(1, 2)
+  if state == "wiped" { tab.click("Start over") }
+  if state == "lost" { keys(tab, "n.") }
+  expect gauge(tab)[1] == before
+  tab.focus("Undo")
+  hold(tab, key, 4)
+  expect gauge(tab)[1] == after
 }
