@@ -28,6 +28,8 @@ It's written in Stet, whose pages are experimental. It has only been tried in Ch
 | Undo, or get a hint | Undo, Hint | U, H |
 | See the way to a place that glows | Show me | H |
 
+One press of a key is one Undo at most, however long it's held. The arrows repeat.
+
 "Still to fill" counts the squares of air under the gold line, so at least that much more stone has to go under it. A stone in the beak counts as far as it has been dipped. It reads 0 only once the water is at the line or above.
 
 A dry plug loses the game. If stone fills the row just under the line, and the water only comes up to its underside, there's no air left, but nothing can lift the water either. "Still to fill" then reads 1 square. A plug that's still in the beak reads 1 too, and can be taken out again.

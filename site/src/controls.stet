@@ -36,7 +36,8 @@ pub fn press(key: KeyEvent) {
     :move(how) => play.move(how)
     :let_go => play.let_go()
     :put_back => play.put_back()
-    :undo => play.undo()
+    // There's no redo, so a key that's held down only undoes once.
+    :undo => if not key.repeat { play.undo() }
     :hint => give_hint()
   }
 }
