@@ -1,6 +1,9 @@
 // One pitcher, open in more than one tab.
-import test_tabs { BrowserTab, css, open_tab, role }
+import json
+import test_tabs { BrowserTab, css, open_blank_tab, open_tab, role }
 import ./player { choose, gauge, keys, news, pick, pose, whereabouts }
+import ./rules/levels
+import ./rules/progress { Attempt, Progress }
 
 with test_tabs
 
@@ -64,4 +67,118 @@ test "play at another pitcher, or a look at this one, disturbs nothing" {
   expect news(first) == said
   keys(first, "u")
   expect seated(first) == ["boot"]
+}
+
+fn kept(tab: BrowserTab) -> List<Text> {
+  saved = tab.stored(:local, "progress") else return []
+  json.decode<Progress>(saved).seats_at(1).map(seat => "{seat.stone.name}")
+}
+
+// Without sound, a test can stay in the simulated browser, which is much quicker.
+fn quiet_tab() -> BrowserTab {
+  tab = open_blank_tab()
+  tab.store(:local, "muted", "true")
+  tab.visit("/")
+  tab
+}
+
+// Each of these has keys that seat it in the empty Milk Jug.
+table Pebble | letters: Str {
+  boot       | "zvvvvvvvx."
+  loaf       | "<vvvvvvv<."
+  twig       | "z."
+  bean       | "zz."
+  pip        | ">."
+}
+
+type Step = seat(Pebble) | hold(Pebble) | undo | start_over | look_away | reload
+type Which = Int where 0 <= it < 3
+
+test "whichever tab plays, it plays the game that's kept, and every tab shows that" (
+  steps: [(Which, Step); 8],
+) {
+  set_time_limit(120s)
+  tabs = [quiet_tab(), quiet_tab(), quiet_tab()]
+  var on_offer = List.filled(tabs.size, List<Text>())
+  for (which, step) in steps {
+    tab = tabs[which]
+    var expected = kept(tab)
+    (before, screens) = (kept(tab), tabs.map(it => it.screen()))
+    match step {
+      :seat(stone) | :hold(stone) => {
+        if tab.is_disabled(player.button_for(stone.name)) { continue }
+        tab.press("escape")
+        pick(tab, stone.name)
+        if step is :seat(_) { keys(tab, stone.letters) }
+        if whereabouts(tab, stone.name) == [0, 0, 1] {
+          expected.push(stone.name)
+          on_offer[which].clear()
+        }
+      }
+      :undo => {
+        keys(tab, "u")
+        if on_offer[which].is_empty() {
+          _ = expected.pop()
+        } else {
+          expected = replace(edit on_offer[which], [])
+        }
+      }
+      :start_over => {
+        if before.is_empty() { continue }
+        tab.click("Start over")
+        on_offer[which] = replace(edit expected, [])
+      }
+      :look_away => {
+        choose(tab, "The Oil Flask")
+        choose(tab, "The Milk Jug")
+        on_offer[which].clear()
+      }
+      :reload => {
+        tab.reload()
+        on_offer[which].clear()
+      }
+    }
+
+    expect kept(tab) == expected
+    for i, other in tabs {
+      expect seated(other) == expected
+      expect Pebble.all.all(stone => whereabouts(other, stone.name).sum(it => it) == 1)
+      if i == which { continue }
+      if expected == before {
+        expect other.screen() == screens[i]
+      } else {
+        expect other.count(css("#scene .held")) == 0
+        expect news(other) == changed or other.count(css(".report")) == 1
+        on_offer[i].clear()
+      }
+    }
+  }
+}
+
+// A browser tells nothing to a tab that it has frozen.
+fn save_unheard(tab: BrowserTab, progress: Progress) {
+  tab.store(:local, "progress", json.encode(progress), is_heard: false)
+}
+
+const boot_and_loaf = Attempt { pitcher: 1, seats: levels.all[0].puzzle.plan[..2] }
+
+test "a tab that hasn't heard of a newer game never saves over it, and shows it instead" {
+  tab = quiet_tab()
+  pick(tab, "bean")
+  keys(tab, "z.")
+  step = each("seat", "undo", "start over", "bring back", "leave", "return")
+  if step == "bring back" { tab.click("Start over") }
+  if step == "return" { choose(tab, "The Oil Flask") }
+  save_unheard(tab, Progress { latest: boot_and_loaf })
+  match step {
+    "seat" => keys(tab, "nz.")
+    "undo" | "bring back" => keys(tab, "u")
+    "start over" => tab.click("Start over")
+    "leave" => choose(tab, "The Oil Flask")
+    else => {}
+  }
+
+  if step is "leave" | "return" { choose(tab, "The Milk Jug") }
+  expect kept(tab) == ["boot", "loaf"] and seated(tab) == ["boot", "loaf"]
+  expect (news(tab) == changed) == (step is not "leave" | "return")
 }
