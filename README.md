@@ -34,11 +34,19 @@ One press of a key is one Undo at most, however long it's held. The arrows repea
 
 A dry plug loses the game. If stone fills the row just under the line, and the water only comes up to its underside, there's no air left, but nothing can lift the water either. "Still to fill" then reads 1 square. A plug that's still in the beak reads 1 too, and can be taken out again.
 
-A win with the fewest stones possible earns three feathers, and each stone more costs one, down to one. The browser keeps your best win at each pitcher on the shelf, and your game at every pitcher, so each is found as you left it. If two tabs play the same pitcher, the game in the one that changed it last is kept.
+A win with the fewest stones possible earns three feathers, and each stone more costs one, down to one. The browser keeps your best win at each pitcher on the shelf, and your game at every pitcher, so each is found as you left it.
 
-Start over empties the pitcher without asking, and Undo then brings the whole game back, with its report if it was over. That game is the one that's kept, and the next Undo takes out its last stone. A stone in the beak goes back on the bank first. The offer ends when a stone is seated, another pitcher is opened or the page is reloaded. Picking a stone up, putting it back, Hint and Show me don't end it.
+Start over empties the pitcher without asking, and Undo then brings the whole game back, with its report if it was over. That game is the one that's kept, and the next Undo takes out its last stone. A stone in the beak goes back on the bank first. The offer ends when a stone is seated, another pitcher is opened, the page is reloaded or another tab changes the game. Picking a stone up, putting it back, Hint and Show me don't end it.
 
 When a game is lost because the stones can't get to enough of the room, the report counts the squares that are "Out of reach", even if there are none, and the picture marks each with a cross. Those are the empty squares under the line, wet or dry, that aren't in a hollow that's shut in, and that no stone on the bank could ever cover while it's wholly inside the pitcher. No other ending has that line or those marks, and nor does a game in play.
+
+### More than one tab
+
+Each pitcher has one game, whichever tab plays it. When another tab changes the game at the pitcher that's open, this tab shows that game without a reload, even if it was hidden at the time. It has the same stones in the same seats and order, and the report if it's over. The news of a game in play is "This game was changed in another tab." The beak is emptied, and any glow, question to the crow, Show me or offer to undo Start over ends. Catching up saves nothing. A change at another pitcher, or a save that leaves these seats as they were, disturbs nothing.
+
+A stone that's seated is added to the game that's kept, and never replaces a newer one. If a tab only learns of a newer game as it goes to save a seat, an Undo or a Start over, it drops that step and catches up.
+
+A browser has no lock on its storage, so of two saves within a few milliseconds one may be lost. If a save fails, as when storage is full, the page says so and plays on. Should another tab save before this one manages to, this one neither follows it nor saves again until it's reloaded.
 
 ### Swapping stones
 
@@ -86,6 +94,8 @@ These are proved for every pitcher and any order of play. The proofs cover what 
 - **Start over and then Undo gives back the same game,** with the same stones in the same seats and order, and the rest on the bank. While the pitcher stays open, that offer lasts until it's used or a stone is seated.
 - **A resumed game has its stones where they were saved,** in the same order. Each is carried in again, and if no path is found for one, it and the later ones stay on the bank. That this never happens to a game that was really played is only tested.
 - **Saving the game at one pitcher never changes the game that's kept at another,** or costs a win there.
+- **A save only replaces the game that it was played on from.** It's refused, and changes nothing, exactly when the game that's kept has other stones, seats or order than that one. That the page passes it the game that was on the screen is only tested.
+- **Catching up with another tab saves nothing.**
 - **The crow never drinks while there's air under the line.**
 - **"Still to fill" is 0 exactly when the water is at the line or above.** With her beak empty, that's exactly when she drinks. While the water is lower, it's the air under the line, or 1 if there's none.
 - **No win takes fewer stones than "Fewest possible".**
@@ -113,6 +123,7 @@ These are only tested.
 - Show me takes the fewest moves, and stops when the player steps in. A question that's dropped is never answered.
 - A game that's lost to a plug can't be won, and one whose neck is blocked is called lost.
 - The hollows and the feathers are counted rightly, the best win is the one that's kept, and each pitcher opens with the game that's kept for it.
+- Every tab shows the game that's kept, and is left alone unless those seats change. The tests play three tabs at random, and try each kind of save in a tab that was never told of a newer game.
 - Only a loss for want of a way in shows what's out of reach. A reload, or opening another pitcher, ends the offer to undo Start over.
 - The page draws what the rules say, and its pointer, keys, buttons and saving work. The verdict that it shows is compared with the game's after every step of every page test.
 - The words, the buttons, the bank and the pitcher fit without overlapping, in seventeen windows from 320 by 568 to 1920 by 1080, and the moon is behind no words. In the same windows both dialogs fit, and Start over is never where Undo or Next pitcher was. In other shapes of window, down to 320 by 280, no button is cut off, though the page may scroll.

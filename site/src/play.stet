@@ -8,7 +8,7 @@ import ./rules/game { Game }
 import ./rules/grid { Cell }
 import ./rules/levels { Level }
 import ./rules/outlook { Verdict }
-import ./rules/progress { Progress }
+import ./rules/progress { Outdated, Progress }
 import ./rules/puzzle { Seat }
 import ./rules/route
 import ./rules/sitting { Sitting }
@@ -16,7 +16,7 @@ import ./rules/stones { Stone }
 import ./sound
 import ./words { News }
 
-live saved = storage.slot("progress", Progress {})
+live saved = storage.slot("progress", Progress {}, on.outside_change: follow_other_tab())
 pub live progress = @saved.value
 
 pub var level: Level = levels.all[0]
@@ -53,6 +53,7 @@ pub live out_of_reach: List<Cell>? = if @verdict == :no_way_in {
 
 // Whatever replaces or changes the game has to bring these along.
 tested claim @game.puzzle == @level.puzzle
+tested claim @progress.keeps(@level.number, @game)
 tested claim @verdict == outlook.verdict(@game)
 tested claim if @held is none { @path.is_empty() and @pull is none }
 tested claim if carry_in.running { @held is not none and @held == @hinted?.stone }
@@ -63,21 +64,46 @@ task resume {
 }
 
 pub fn open(number: Int) {
+  @saved.read_again()
   take_up(number)
-  save()
+
+  // This makes it the last pitcher that was played.
+  _ = go_on_to(copy @sitting)
 }
 
 // A pitcher is always found as it was left.
 fn take_up(number: Int) {
   @level = levels.numbered(number)
   router.replace("?pitcher={@level.number}")
-  @sitting = Sitting(route.replayed(@level.puzzle, @progress.seats_at(@level.number)))
+  @sitting = Sitting(kept_game())
   take_stock(words.news_of_seating(@game))
 }
 
-fn save() {
-  (number, played) = (@level.number, copy @game)
-  @saved.change(it => it.record(number, played))
+fn kept_game() -> Game { route.replayed(@level.puzzle, @progress.seats_at(@level.number)) }
+
+fn follow_other_tab() {
+  claim never uses Storage.set
+
+  if @progress.keeps(@level.number, @game) { return }
+  @sitting = Sitting(kept_game())
+  take_stock(:changed_elsewhere)
+}
+
+// A browser tells nothing to a tab that it has frozen, so this looks whenever the tab comes back.
+task watch_for_return {
+  loop {
+    await Window.wait_for(["visibilitychange"])
+    @saved.read_again()
+  }
+}
+
+// Saves a step, and only then takes it. If another tab has changed the game, the slot finds that as
+// it saves and calls `follow_other_tab`, and this drops the step and returns false.
+fn go_on_to(take next: Sitting) -> Bool {
+  (number, shown) = (@level.number, copy @game)
+  @saved.change(it => it.advance(number, shown, next.game)) catch Outdated(_) { return false }
+  @sitting = next
+  true
 }
 
 // Brings everything else up to date, after the seated stones have changed.
@@ -91,9 +117,9 @@ fn take_stock(news: News) {
 }
 
 pub fn start_over() {
-  @sitting.start_over()
-  take_stock(:started_over)
-  save()
+  var next = copy @sitting
+  next.start_over()
+  if go_on_to(next) { take_stock(:started_over) }
 }
 
 // The stone starts above the mouth, and any that's already in the beak goes back on the bank.
@@ -167,11 +193,12 @@ pub fn let_go() {
   take_over()
   catch_up()
   rows = (@game.beak?.pose.at.y else 0) - (@game.landing()?.pose.at.y else 0)
-  if not @sitting.let_go() { return refuse(:would_stick_out(stone)) }
+  var next = copy @sitting
+  if not next.let_go() { return refuse(:would_stick_out(stone)) }
+  if not go_on_to(next) { return }
 
   take_stock(words.news_of_seating(@game))
   @fall = rows
-  save()
 
   sound.play(if @news is :left_dry(_) { :knock } else { :plop })
   if @verdict == :drinking { sound.play(:drink) }
@@ -187,9 +214,10 @@ fn refuse(why: News) {
 pub fn undo() {
   if not @can_undo { return }
   last = @game.seated.last()?.stone
-  @sitting.undo()
+  var next = copy @sitting
+  next.undo()
+  if not go_on_to(next) { return }
   take_stock(if last is some(stone) { :put_back(stone) } else { words.news_of_seating(@game) })
-  save()
 }
 
 // While a place glows, she shows the way to it.

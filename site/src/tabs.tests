@@ -1,6 +1,7 @@
 // One pitcher, open in more than one tab.
 import json
-import test_tabs { BrowserTab, css, open_blank_tab, open_tab, role }
+import random
+import test_tabs { BrowserTab, becomes_true, css, open_blank_tab, open_tab, role, wait }
 import ./player { choose, gauge, keys, news, pick, pose, whereabouts }
 import ./rules/levels
 import ./rules/progress { Attempt, Progress }
@@ -92,15 +93,25 @@ table Pebble | letters: Str {
 }
 
 type Step = seat(Pebble) | hold(Pebble) | undo | start_over | look_away | reload
-type Which = Int where 0 <= it < 3
 
-test "whichever tab plays, it plays the game that's kept, and every tab shows that" (
-  steps: [(Which, Step); 8],
-) {
+// A seat comes up more often than the rest, so that some games get to their end.
+const steps: List<Step> = Pebble.all.map(stone => Step.seat(stone)) + [
+  Step.hold(:loaf),
+  Step.hold(:pip),
+  Step.undo,
+  Step.undo,
+  Step.start_over,
+  Step.look_away,
+  Step.reload,
+]
+
+test "whichever tab plays, it plays the game that's kept, and every tab shows that" {
   set_time_limit(120s)
+  var rng = random.new(each(0..8))
   tabs = [quiet_tab(), quiet_tab(), quiet_tab()]
   var on_offer = List.filled(tabs.size, List<Text>())
-  for (which, step) in steps {
+  for _ in 0..25 {
+    (which, step) = (rng.below(tabs.size), steps[rng.below(steps.size)])
     tab = tabs[which]
     var expected = kept(tab)
     (before, screens) = (kept(tab), tabs.map(it => it.screen()))
@@ -181,4 +192,82 @@ test "a tab that hasn't heard of a newer game never saves over it, and shows it 
   if step is "leave" | "return" { choose(tab, "The Milk Jug") }
   expect kept(tab) == ["boot", "loaf"] and seated(tab) == ["boot", "loaf"]
   expect (news(tab) == changed) == (step is not "leave" | "return")
+}
+
+test "a hidden tab catches up without saving, even if it was told nothing" {
+  tab = quiet_tab()
+  pick(tab, "loaf")
+  tab.hide()
+  saved = json.encode(Progress {
+    latest: Attempt { pitcher: 2 },
+    set_aside: Map.of([boot_and_loaf], it => (it.pitcher, it.seats)),
+  })
+
+  tab.store(:local, "progress", saved, is_heard: each(true, false))
+  tab.show()
+  expect seated(tab) == ["boot", "loaf"] and news(tab) == changed
+  expect tab.stored(:local, "progress") == saved
+}
+
+test "a save at another pitcher that a tab hasn't heard of costs neither of them a stone" {
+  tab = quiet_tab()
+  flask = Attempt { pitcher: 2, seats: levels.all[1].puzzle.plan[..1] }
+  pick(tab, "pip")
+  save_unheard(tab, Progress { latest: flask })
+  keys(tab, ".")
+  expect kept(tab) == ["pip"] and seated(tab) == ["pip"] and news(tab) != changed
+  choose(tab, "The Oil Flask")
+  expect seated(tab).size == 1
+}
+
+test "catching up ends a glow, a question, Show me and a slide" {
+  set_time_limit(120s)
+  (first, second) = (open_tab("/"), open_tab("/"))
+  pick(first, "twig")
+  keys(first, "vvvzvvvz.")
+  busy = each("thinking", "glowing", "showing", "sliding")
+  keys(second, "h")
+  expect news(second) == "The crow is thinking."
+  if busy != "thinking" { expect becomes_true(5s, () => second.is_visible("Show me")) }
+  if busy == "showing" { keys(second, "h") }
+  if busy == "sliding" {
+    pick(second, "pip")
+    second.point_at(css("#scene"), 5.5, -2.5)
+    second.pointer_down()
+    second.pointer_up()
+  }
+
+  keys(first, "u")
+  wait(5s)
+  expect news(second) == changed and second.is_visible("Hint")
+  expect second.count(css("#scene :is(.hint, .pebble)")) == 0
+}
+
+// The twig is seated after a half turn, and the second tab carries it in again without one.
+test "the same seats are the same game, however the stones were turned to get there" {
+  set_time_limit(120s)
+  first = open_tab("/")
+  pick(first, "twig")
+  keys(first, "vvvzvvvz.")
+  pick(first, "pip")
+  (before, said) = (first.stored(:local, "progress"), news(first))
+  second = open_tab("/?pitcher=2")
+  choose(second, "The Milk Jug")
+  expect first.stored(:local, "progress") != before
+  expect whereabouts(first, "pip") == [0, 1, 0] and news(first) == said
+  keys(first, ".")
+  expect kept(first) == ["twig", "pip"] and seated(second) == ["twig", "pip"]
+}
+
+test "a tab whose save has failed keeps its stones, and doesn't save them over a newer game" {
+  tab = quiet_tab()
+  tab.set_storage_full(true)
+  player.seat_boot(tab)
+  tab.set_storage_full(false)
+  newer = json.encode(Progress { latest: boot_and_loaf })
+  tab.store(:local, "progress", newer)
+  pick(tab, "pip")
+  keys(tab, ".")
+  expect seated(tab) == ["boot", "pip"] and tab.stored(:local, "progress") == newer
+  expect tab.is_visible("Your changes couldn't be saved on this device.")
 }

@@ -7,6 +7,7 @@ import ./rules/stones { Stone }
 pub type News =
   | fresh_start
   | started_over
+  | changed_elsewhere
   | picked_up(Stone)
   | swapped(first: Stone, second: Stone)
   | no_way_to_spot(Stone)
@@ -39,6 +40,7 @@ pub fn News.sentence(self) -> Text {
   match self {
     :fresh_start => "Pick a stone from the bank. Raise the water to the gold line."
     :started_over => "The pitcher is empty again. Undo brings your stones back."
+    :changed_elsewhere => "This game was changed in another tab."
     :picked_up(stone) =>
       "Drag the {stone.name} down the neck, tap it to turn it, and let go when it's in place."
     :swapped(first, second) => "The {second.name} takes the {first.name}'s place."

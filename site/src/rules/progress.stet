@@ -24,6 +24,24 @@ pub fn Progress.seats_at(self, pitcher: Int) -> List<Seat> {
   if pitcher == @latest.pitcher { @latest.seats } else { @set_aside.get(pitcher) else [] }
 }
 
+// Whether this is the game that's kept at a pitcher. A stone that's carried in again may be turned
+// another way to cover the same cells, and that's still the same seat.
+pub fn Progress.keeps(self, pitcher: Int, game: Game) -> Bool {
+  spec resumed = route.replayed(game.puzzle, @seats_at(pitcher)).seats()
+  claim result
+    == (@seats_at(pitcher) == game.seats()
+      or (resumed.size == game.seated.size and route.follows(game, resumed)))
+
+  if @seats_at(pitcher) == game.seats() { return true }
+  kept = route.replayed(game.puzzle, @seats_at(pitcher)).seats()
+  if kept.size != game.seated.size { return false }
+  for i, seated in game.seated {
+    if seated.stone != kept[i].stone or not kept[i].covers_just(seated.cells()) { return false }
+  }
+
+  true
+}
+
 // The finished pitcher of the best win, if there has been one.
 pub fn Progress.best(self, pitcher: Int) -> Game? {
   claim if result is some(game) { game.is_won() }
@@ -39,7 +57,29 @@ pub fn Progress.best(self, pitcher: Int) -> Game? {
   if game.seated.size == win.seats.size and game.is_won() { game } else { none }
 }
 
-pub fn Progress.record(edit self, pitcher: Int, game: Game) {
+// Another tab has changed the game since this one read it.
+pub data Outdated {}
+
+// Keeps `to`, which has been played on from `from`.
+pub fn Progress.advance(edit self, pitcher: Int, from: Game, to: Game) {
+  // A game only ever replaces the one that it came from.
+  claim fails == not (old self).keeps(pitcher, from)
+  claim if fails { identical(self, old self) } else { @seats_at(pitcher) == to.seats() }
+
+  // It leaves every other pitcher's game and win alone.
+  claim every other: Int {
+    if other != pitcher { @seats_at(other) == old @seats_at(other) }
+  }
+
+  claim every win in old @wins {
+    if win.pitcher != pitcher { @wins.has(win) }
+  }
+
+  if not @keeps(pitcher, from) { fail Outdated {} }
+  @record(pitcher, to)
+}
+
+fn Progress.record(edit self, pitcher: Int, game: Game) {
   claim @latest.pitcher == pitcher and @latest.seats == game.seats()
 
   // The game is kept, and so is the one at every other pitcher.

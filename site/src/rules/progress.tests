@@ -53,3 +53,25 @@ test "a saved seat that's absurdly far away is refused" {
   seat = Seat { stone: :twig, pose: Pose { at: Cell { x: 0, y: Int.max_value() }, turns: -13 } }
   expect Progress { wins: [Attempt { pitcher: 1, seats: [seat] }] }.best(1) is none
 }
+
+test "a game is only kept in place of the one that it came from" {
+  plan = levels.all[0].puzzle.plan
+  pip = Seat { stone: :pip, pose: Pose { at: Cell { x: 4, y: 5 } } }
+  moved_pip = Seat { stone: :pip, pose: Pose { at: Cell { x: 1, y: 5 } } }
+  var progress = Progress { latest: Attempt { seats: [pip, plan[0]] } }
+  others: List<List<Seat>> = [[], [pip], [plan[0], pip], [moved_pip, plan[0]], [pip] + plan[..2]]
+  for other in others {
+    expect progress.advance(1, jug_with(other), long_win()) fails Outdated {}
+  }
+
+  expect progress.latest.seats == [pip, plan[0]] and progress.wins.is_empty()
+  progress.advance(1, jug_with([pip, plan[0]]), long_win())
+  expect progress.keeps(1, long_win()) and progress.best(1) is not none
+}
+
+test "whatever is saved, the game that it opens is the one that's kept" (seats: List<Seat>) {
+  expect Progress { latest: Attempt { seats } }.keeps(
+    1,
+    route.replayed(levels.all[0].puzzle, seats),
+  )
+}
