@@ -1,6 +1,7 @@
 // Whether the page fits its window. These run in Chromium, with the biggest pitcher.
 import test_tabs { BoundingBox, BrowserTab, css, open_tab, wait }
 import ./player { keys, pick }
+import ./rules/levels
 
 with test_tabs
 
@@ -302,4 +303,23 @@ test "a window of any shape shows every button, and a pitcher that's wide enough
   }
 
   expect misfits == []
+}
+
+test "on a small phone on its side, the bank leaves the figures clear and each stone takes a tap" {
+  set_time_limit(120s)
+  (pitcher, width, height) = each((76, 568, 320), (232, 568, 320), (232, 667, 331))
+  (figures, count): (List<Text>, Int) = if pitcher == 76 {
+    (["36 squares", "0", "8"], 10)
+  } else {
+    (["30 squares", "0", "6"], 8)
+  }
+
+  tab = open_tab("/?pitcher={pitcher}")
+  expect faults_at(tab, width, height) == [] and player.gauge(tab) == figures
+  stones = levels.numbered(pitcher).puzzle.stones
+  expect stones.size == count
+  for stone in stones {
+    tab.tap(player.button_for(stone.name))
+    expect player.whereabouts(tab, stone.name) == [0, 1, 0]
+  }
 }
