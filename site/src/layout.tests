@@ -1,4 +1,4 @@
-// Whether the page fits its window. These run in Chromium, with the biggest pitcher.
+// Whether the page fits its window. These run in Chromium, mostly with the biggest pitcher.
 import test_tabs { BoundingBox, BrowserTab, css, open_tab, wait }
 import ./player { keys, pick }
 import ./rules/levels
@@ -43,6 +43,10 @@ fn faults_at(tab: BrowserTab, width: Int, height: Int) -> List<Text> {
     }
 
     earlier.push((part, boxes))
+  }
+
+  if any_overlap(tab.bounding_boxes(css(".ground")), tab.bounding_boxes(css(words))) {
+    faults.push("the bank is over the words")
   }
 
   // In dark mode it's the moon, which is as pale as the words.
@@ -322,4 +326,28 @@ test "on a small phone on its side, the bank leaves the figures clear and each s
     tab.tap(player.button_for(stone.name))
     expect player.whereabouts(tab, stone.name) == [0, 1, 0]
   }
+}
+
+fn bank_faults_at(tab: BrowserTab, width: Int, height: Int) -> List<Text> {
+  var faults = faults_at(tab, width, height)
+  buttons = tab.bounding_boxes(css(".bank button"))
+  for i, stone in tab.bounding_boxes(css(".bank svg")) {
+    if not is_inside(stone, buttons[i]) or min(buttons[i].width, buttons[i].height) < 44.0 {
+      faults.push("{width} by {height}: stone {i + 1} is hard to tap")
+    }
+  }
+
+  faults
+}
+
+// The wheel gives from seven stones to eleven. For each count, these are the widest bank and the
+// tallest of its first 30,000.
+const crowded_banks: List<Int> = [688, 27554, 12004, 9102, 19859, 29443, 27299, 12044, 6057, 5078]
+
+test "whichever stones are on the bank, they all fit and the figures can be read" {
+  set_time_limit(120s)
+  pitchers = levels.all.map(level => level.number) + crowded_banks + [levels.last_number]
+  tab = open_tab("/?pitcher={pitchers[each(0..pitchers.size)]}")
+  expect (windows + [(667, 331)]).flat_map(((width, height)) => bank_faults_at(tab, width, height))
+    == []
 }
