@@ -127,6 +127,7 @@ These are only tested.
 - Only a loss for want of a way in shows what's out of reach. A reload, or opening another pitcher, ends the offer to undo Start over.
 - The page draws what the rules say, and its pointer, keys, buttons and saving work. The verdict that it shows is compared with the game's after every step of every page test.
 - The words, the buttons, the bank and the pitcher fit without overlapping, in seventeen windows from 320 by 568 to 1920 by 1080, and the moon is behind no words. In the same windows both dialogs fit, and Start over is never where Undo or Next pitcher was. In other shapes of window, down to 320 by 280, no button is cut off, though the page may scroll.
+- In those windows and at 667 by 331, the three figures and their labels are clear of the bank, and each stone on it is on the screen, in a button at least 44 pixels each way. That's tried for the shelf's pitchers, and for the widest and the tallest bank of each size among the wheel's first 30,000.
 - While the crow carries a stone, neither covers any words, and the stone is in view and takes taps and drags. That's tried round the edge of her range in the seventeen windows, for six pitchers, and against the picture's frame in every pose, for forty. Making room for her costs a pitcher a tenth of its size at most, which is measured for three.
 
 Nothing checks how the sounds sound, or how the animations move. How long an answer takes in a browser, and the news when the search can't be downloaded, were only tried by hand.

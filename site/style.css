@@ -100,8 +100,9 @@ h2, h3 { font-family: var(--font-heading); }
 /* The crow flies right up to its edges, so it mustn't overlap any words. */
 .stage { grid-area: stage; z-index: 1; min-height: 0; margin-bottom: -0.7rem; }
 
+.shore { grid-area: ground; }
+
 .ground {
-  grid-area: ground;
   min-height: 7rem;
   padding: 1.3rem 0.5rem 0.6rem;
   background: linear-gradient(var(--earth), color-mix(in oklab, var(--earth), #2b1508 25%));
@@ -158,6 +159,7 @@ h2, h3 { font-family: var(--font-heading); }
   .gauge div { padding-top: 0.1rem; }
   .tools { padding: 0.4rem 0.6rem 0 0; }
   .stage { margin: 0; padding: 0 0 0.4rem; }
-  .ground { align-self: end; min-height: 0; padding: 0.3rem; border-top-right-radius: 18px; }
+  .shore { container-type: size; display: grid; align-content: end; }
+  .ground { min-height: 0; padding: 0.3rem; border-top-right-radius: 18px; }
   .panel { justify-self: center; width: calc(100% - 0.5rem); margin-bottom: 0.4rem; padding: 0.6rem; gap: 0.4rem; }
 }

@@ -28,7 +28,7 @@ view Page() {
         label={words.description(play.level.name, play.game)}
       />
     </div>
-    <div class="ground"><Bank/></div>
+    <div class="shore"><div class="ground"><Bank/></div></div>
     <Panel/>
   </main>
 }

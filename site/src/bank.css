@@ -38,7 +38,18 @@ span { font: italic 0.9rem var(--font-heading); }
 
 /* On a small screen, the stones may take several rows. */
 @media (max-width: 56rem), (max-height: 30rem) {
-  .bank { --cell: min(2.8vmax, 42vmin / var(--stones)); gap: 0; }
+  .bank { --small-cell: min(2.8vmax, 42vmin / var(--stones)); --cell: var(--small-cell); gap: 0; }
   button { padding: 0.35rem 0.4rem; grid-template-rows: 1fr; min-height: 2.75rem; place-items: center; }
   span { display: none; }
+}
+
+/* Beside the pitcher, no stone takes more than its share of the room that the figures leave. None is over four cells wide or three high. */
+@media (max-height: 30rem) and (min-width: 34.01rem) {
+  .bank {
+    --share-across: calc((100cqw - 0.7rem) / var(--columns));
+    --share-down: calc((100cqh - 1rem) / var(--rows));
+    --cell: min(var(--small-cell), (var(--share-across) - 0.3rem) / 4, (var(--share-down) - 0.3rem) / 3);
+  }
+
+  button { max-width: var(--share-across); max-height: var(--share-down); grid-template-rows: auto; place-content: center; }
 }

@@ -8,12 +8,20 @@ import ./rules/stones { Pose, Stone }
 
 const lying = Pose { at: Cell { x: 0, y: 0 } }
 
+// Under the figures of a phone on its side, there's room for this many rows of buttons.
+const most_rows = 4
+
 pub view Bank() {
+  live count = play.game.puzzle.stones.size
+  live columns = @count.ceil_div(most_rows)
+
   <div
     class="bank"
     role="group"
     aria-label="The bank"
-    style.--stones={play.game.puzzle.stones.size}
+    style.--stones={@count}
+    style.--columns={@columns}
+    style.--rows={@count.ceil_div(@columns)}
   >
     for stone in play.game.puzzle.stones { <Place stone={stone}/> }
   </div>
