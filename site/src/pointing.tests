@@ -130,3 +130,24 @@ test "a double click on the bank picks the stone up, and doesn't put it straight
   tab.double_click(button_for("loaf"))
   expect whereabouts(tab, "loaf") == [0, 1, 0]
 }
+
+test "Space in the middle of a drag from the bank only lets go" {
+  tab = open_tab("/")
+  tab.hover(button_for("boot"))
+  tab.pointer_down()
+  point(tab, 3, 7)
+  tab.press("space")
+  tab.pointer_up()
+  wait(1s)
+  expect whereabouts(tab, "boot") == [0, 1, 0] and pose(tab, "boot") == (3.0, 7.0, 0.0)
+  expect player.news(tab) == "The boot would stick out. Turn it, or lead it further in."
+
+  tab.press("escape")
+  tab.hover(button_for("pip"))
+  tab.pointer_down()
+  point(tab, 3, 1)
+  tab.press("space")
+  tab.pointer_up()
+  expect whereabouts(tab, "pip") == [0, 0, 1] and pose(tab, "pip") == (3.0, 0.0, 0.0)
+  expect player.gauge(tab)[0] == "10 squares"
+}
