@@ -49,3 +49,41 @@ test "however long a key is held, it's just one Undo" {
   hold(tab, key, 4)
   expect gauge(tab)[1] == after
 }
+
+// The pip is seated, so that Undo and Start over have something to do. The boot would stick out,
+// and the bean goes in.
+test "with a stone in the beak, Space lets go and presses no button" {
+  set_time_limit(120s)
+  stone = each("boot", "bean")
+  button = each(player.button_for(stone), player.button_for("loaf"), "Undo", "Start over", "Hint")
+  is_mouse_down = each(false, true)
+  tab = open_tab("/")
+  pick(tab, "pip")
+  keys(tab, "<<.")
+  pick(tab, stone)
+  if is_mouse_down {
+    tab.hover(button)
+    tab.pointer_down()
+  } else {
+    tab.focus(button)
+  }
+
+  tab.key_down("space")
+  after_letting_go = tab.screen()
+  expect whereabouts(tab, stone) == (if stone == "boot" { [0, 1, 0] } else { [0, 0, 1] })
+  for _ in 0..2 { tab.key_repeat("space") }
+  tab.key_up("space")
+  expect tab.screen() == after_letting_go
+}
+
+test "once Space has let go and come up, it presses the button that has the focus again" {
+  tab = open_tab("/")
+  pick(tab, "pip")
+  tab.focus("Hint")
+  keys(tab, ".")
+  tab.focus("Undo")
+  keys(tab, ".")
+  expect gauge(tab)[1] == "0"
+  tab.press_in(player.button_for("loaf"), "space")
+  expect whereabouts(tab, "loaf") == [0, 1, 0]
+}
