@@ -28,7 +28,7 @@ It's written in Stet, whose pages are experimental. It has only been tried in Ch
 | Undo, or get a hint | Undo, Hint | U, H |
 | See the way to a place that glows | Show me | H |
 
-One press of a key is one Undo at most, however long it's held. The arrows repeat.
+One press of a key is one Undo at most, however long it's held. The arrows repeat. With a stone in the beak, Space lets go and does nothing else, even in the middle of a drag or when a button has the focus.
 
 "Still to fill" counts the squares of air under the gold line, so at least that much more stone has to go under it. A stone in the beak counts as far as it has been dipped. It reads 0 only once the water is at the line or above.
 

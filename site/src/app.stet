@@ -16,7 +16,7 @@ import ./words
 const config = site.Config { wasm: ["site/src/rules/advice"] }
 
 view Page() {
-  <main class="game" on.keydown={controls.press(event)}>
+  <main class="game" on.keydown={controls.press(event)} on.keyup={controls.release(event)}>
     <div class="backdrop"><div class="sun"></div><Landscape/></div>
     <header class="masthead"><h1>"The Crow's Pitcher"</h1></header>
     <Tools/>

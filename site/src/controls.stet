@@ -27,18 +27,36 @@ pub const all: List<Command<Order>> = at_any_time + with_stone
 
 var listener = shortcuts.Listener()
 
+// Whether Space has let go, and hasn't yet come up. The browser gets none of the rest of that press,
+// or it would click a button as the key came up.
+var is_space_taken = false
+
 // While the beak is empty, Space and the arrows are left to the browser.
 pub fn press(key: KeyEvent) {
+  if key.key == " " and @is_space_taken {
+    if key.repeat { key.prevent_default() } else { @is_space_taken = false }
+  }
+
   commands = if play.held is none { at_any_time } else { all }
   order = @listener.press(key, commands) else return
   match order {
     :next_stone => pick_up_next()
     :move(how) => play.move(how)
-    :let_go => play.let_go()
+    :let_go => {
+      @is_space_taken = true
+      play.let_go()
+    }
     :put_back => play.put_back()
     // There's no redo, so a key that's held down only undoes once.
     :undo => if not key.repeat { play.undo() }
     :hint => give_hint()
+  }
+}
+
+pub fn release(key: KeyEvent) {
+  if key.key == " " and @is_space_taken {
+    key.prevent_default()
+    @is_space_taken = false
   }
 }
 
