@@ -38,7 +38,9 @@ A win with the fewest stones possible earns three feathers, and each stone more 
 
 Start over empties the pitcher without asking, and Undo then brings the whole game back, with its report if it was over. That game is the one that's kept, and the next Undo takes out its last stone. A stone in the beak goes back on the bank first. The offer ends when a stone is seated, another pitcher is opened, the page is reloaded or another tab changes the game. Picking a stone up, putting it back, Hint and Show me don't end it.
 
-When a game is lost because the stones can't get to enough of the room, the report counts the squares that are "Out of reach", even if there are none, and the picture marks each with a cross. Those are the empty squares under the line, wet or dry, that aren't in a hollow that's shut in, and that no stone on the bank could ever cover while it's wholly inside the pitcher. No other ending has that line or those marks, and nor does a game in play.
+When a game is lost because the stones can't get to enough of the room, the report counts the squares that are "Out of reach", even if there are none, and the picture marks each with a cross. Those are the empty squares under the line, wet or dry, that aren't in a hollow that's shut in, and that the stones on the bank are judged unable to get to. No other ending has that line or those marks, and nor does a game in play.
+
+Reach is judged just as the loss is, and gives the stones the benefit of the doubt. Each is allowed to turn about any of its squares, which in play it only does when its usual turn is blocked. A square is left unmarked if a stone could then cover it while wholly inside the pitcher. So a marked square is surely out of reach, but an unmarked one may be too, and the count can be 0 though there's a square that no stone could ever cover.
 
 ### More than one tab
 
@@ -102,7 +104,7 @@ These are proved for every pitcher and any order of play. The proofs cover what 
 - **A loss is put down to a dry plug exactly when there is one.** Any other loss has air left under the line.
 - **The bank is said to have too little stone exactly when all of it couldn't fill the air under the line.** Such a game can't be won without Undo.
 - **The stones are only said to have no way in when the game can't be won** without Undo, whatever is seated next.
-- **No stone can be seated in a square that's out of reach,** however play might go on without Undo. Each such square is empty, under the line and outside the hollows, and is counted once. That none is missed, and that the hollows are found rightly, are only tested.
+- **No stone can be seated in a square that's marked out of reach,** however play might go on without Undo. Each such square is empty, under the line and outside the hollows, and is counted once. An unmarked square may be out of reach too. That the hollows are found rightly is only tested.
 - **With five stones or fewer on the bank, Hint never gives up.** A stone in the beak counts as one of them.
 - **Hint asks for the fewest Undos after which she finds a win.** It isn't proved that she finds every win, even with five stones or fewer. So the truth of her "This can't be won as it stands" is only tested.
 - **Show me never seats a stone, or saves anything.** It can only move a stone as a player does, so its path from the neck is clear. That the path ends at the place that glows is only tested.
@@ -124,7 +126,7 @@ These are only tested.
 - A game that's lost to a plug can't be won, and one whose neck is blocked is called lost.
 - The hollows and the feathers are counted rightly, the best win is the one that's kept, and each pitcher opens with the game that's kept for it.
 - Every tab shows the game that's kept, and is left alone unless those seats change. The tests play three tabs at random, and try each kind of save in a tab that was never told of a newer game.
-- Only a loss for want of a way in shows what's out of reach. A reload, or opening another pitcher, ends the offer to undo Start over.
+- Only a loss for want of a way in shows what's out of reach. In random losses at the Milk Jug, that count agrees with how the loss was judged. A reload, or opening another pitcher, ends the offer to undo Start over.
 - The page draws what the rules say, and its pointer, keys, buttons and saving work. The verdict that it shows is compared with the game's after every step of every page test.
 - The words, the buttons, the bank and the pitcher fit without overlapping, in seventeen windows from 320 by 568 to 1920 by 1080, and the moon is behind no words. In the same windows both dialogs fit, and Start over is never where Undo or Next pitcher was. In other shapes of window, down to 320 by 280, no button is cut off, though the page may scroll.
 - In those windows and at 667 by 331, the three figures and their labels are clear of the bank, and each stone on it is on the screen, in a button at least 44 pixels each way. That's tried for the shelf's pitchers, and for the widest and the tallest bank of each size among the wheel's first 30,000.

@@ -277,3 +277,14 @@ test "no other ending has anything out of reach, and nor does a game in play" {
   player.seat_twig(tab)
   expect tab.is_visible("She drinks!") and not tab.is_visible("Out of reach") and crosses(tab) == []
 }
+
+// No stone could ever cover column 7, row 3, but one could if it turned about any of its squares.
+test "a square is only marked if it's out of reach as the loss is judged" {
+  tab = open_tab("/?pitcher=3")
+  carry(tab, "bean", "vvv<vvvvvv<<x.")
+  carry(tab, "elbow", "vvv<vvvzvz.")
+  carry(tab, "snake", "vvvvzvvx<v<.")
+  expect tab.is_visible("Still thirsty") and player.gauge(tab)[0] == "13 squares"
+  expect tally(tab)[4..] == ["3 hollows shut in", "10 squares", "Out of reach", "0 squares"]
+  expect crosses(tab) == []
+}

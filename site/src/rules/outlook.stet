@@ -86,8 +86,8 @@ fn can_reach(game: Game, needed: Int) -> Bool {
   false
 }
 
-// The room that no stone on the bank could ever get to. The search stops early, with more room than
-// that, once no more than `most_left` cells of it are under the mark.
+// The room that's beyond the leeway of every stone on the bank. The search stops early, with more
+// room than that, once no more than `most_left` cells of it are under the mark.
 fn room_beyond_reach(game: Game, most_left: Int) -> Space {
   proved require game.beak is none
 
@@ -209,7 +209,8 @@ fn take_pocket(edit cells: Set<Cell>, start: Cell) -> List<Cell> {
   pocket
 }
 
-// The cells under the mark that aren't shut in, but that no stone on the bank could ever get to.
+// The cells under the mark that aren't shut in, but are beyond the leeway of every stone on the bank.
+// Leeway is generous, so there may be other cells that no stone could get to.
 pub fn out_of_reach(game: Game) -> List<Cell> {
   require game.beak is none
 

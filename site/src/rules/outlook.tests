@@ -91,7 +91,7 @@ fn played(number: Int, choices: [(u8, u8)]) -> List<Game> {
   games
 }
 
-test "what's shut in or out of reach is all the room that a lost game's stones can't get to" (
+test "what's out of reach is judged as the loss is, and no stone can get to any of it" (
   choices: [(u8, u8); 3],
 ) {
   for game in played(1, choices) {
