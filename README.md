@@ -11,10 +11,6 @@ There are twelve pitchers on the shelf. After those, the potter's wheel makes a 
 
 It's written in Stet, whose pages are experimental. It has only been tried in Chromium.
 
-## Open question
-
-**Should a swap put a stone where it fits, but could never be carried?** The ticket for swaps only asks that the new stone fits. The brief says that a stone can reach a spot only by a clear path from the neck, and that rule is kept. So a way of lying only counts if the player's own slides and turns could bring the stone there, held like that. In the Milk Jug, stand the twig on the floor in column 2, and lower the pip to column 3, row 1. The loaf would fit there, but can't get past the twig, so it starts above the mouth. Allowing it would also allow games that a reload can't play again, and wins that Hint has ruled out.
-
 ## How to play
 
 | To | With a mouse or a finger | With the keys |
@@ -53,6 +49,8 @@ A browser has no lock on its storage, so of two saves within a few milliseconds 
 ### Swapping stones
 
 A stone's spot is the square that it's held by. While that's inside the pitcher, tapping another stone on the bank, or pressing N, swaps them. The old stone goes back on the bank, and the new one is in the beak at once, at the same spot. It lies as it did on the bank, or else is turned right once, twice or three times, whichever is the first that fits and has a clear path from the neck. How the old stone was turned doesn't matter. If none of the four will do, it starts above the mouth, and the news says that it won't go there.
+
+A swap needs a clear path from the neck. A way of lying only counts if the player's own slides and turns could bring the stone there, held like that, so a stone that would fit may still start above the mouth. In the Milk Jug, stand the twig on the floor in column 2, and lower the pip to column 3, row 1. The loaf would fit there, but can't get past the twig.
 
 If the old stone is still sliding to where it was sent, the spot is at the end of that slide. If the crow is showing the way, it's where she has got to. A stone starts above the mouth as usual if the beak was empty, if the spot is above the rim, if it's dragged from the bank, or for Show me.
 
