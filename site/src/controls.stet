@@ -27,8 +27,8 @@ pub const all: List<Command<Order>> = at_any_time + with_stone
 
 var listener = shortcuts.Listener()
 
-// Whether Space has let go, and hasn't yet come up. The browser gets none of the rest of that press,
-// or it would click a button as the key came up.
+// Whether Space has let go, and hasn't yet come up. The browser gets none of the rest of that
+// press, or it would click a button as the key came up.
 var is_space_taken = false
 
 // While the beak is empty, Space and the arrows are left to the browser.

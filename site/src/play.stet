@@ -79,7 +79,9 @@ fn take_up(number: Int) {
   take_stock(words.news_of_seating(@game))
 }
 
-fn kept_game() -> Game { route.replayed(@level.puzzle, @progress.seats_at(@level.number)) }
+fn kept_game() -> Game {
+  route.replayed(@level.puzzle, @progress.seats_at(@level.number))
+}
 
 fn follow_other_tab() {
   claim never uses Storage.set

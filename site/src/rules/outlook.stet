@@ -209,8 +209,8 @@ fn take_pocket(edit cells: Set<Cell>, start: Cell) -> List<Cell> {
   pocket
 }
 
-// The cells under the mark that aren't shut in, but are beyond the leeway of every stone on the bank.
-// Leeway is generous, so there may be other cells that no stone could get to.
+// The cells under the mark that aren't shut in, but are beyond the leeway of every stone on the
+// bank. Leeway is generous, so there may be other cells that no stone could get to.
 pub fn out_of_reach(game: Game) -> List<Cell> {
   require game.beak is none
 
