@@ -1,5 +1,5 @@
 import test_tabs { css, open_tab, role, wait }
-import ./player { depth, gauge, keys, news, pick, pose, whereabouts }
+import ./player { carry, depth, gauge, keys, news, pick, pose, whereabouts }
 
 with test_tabs
 
@@ -31,8 +31,7 @@ test "a stone goes from the bank to the beak to the pitcher, and is drawn in jus
 
 test "a second stone takes the first one's place in the beak, and a second click puts it back" {
   tab = open_tab("/")
-  pick(tab, "loaf")
-  keys(tab, "<vvvvvvvv")
+  carry(tab, "loaf", "<vvvvvvvv")
   pick(tab, "twig")
   expect whereabouts(tab, "loaf") == [1, 0, 0] and whereabouts(tab, "twig") == [0, 1, 0]
   expect depth(tab) == 1.2
@@ -55,8 +54,7 @@ test "the water rises round a stone as it's lowered, and only for the part that'
 
 test "a stone that's seated on the neck's ledge lifts nothing" {
   tab = open_tab("/")
-  pick(tab, "pip")
-  keys(tab, ">.")
+  carry(tab, "pip", ">.")
   expect pose(tab, "pip") == (4.0, 5.0, 0.0) and depth(tab) == 1.2
   expect news(tab) == "The pip is high and dry, and lifts nothing."
 }
@@ -74,8 +72,7 @@ test "the crow keeps hold of a stone that would stick out, and says why" {
 
 test "a stone can't be turned in the neck, or pushed into its wall" {
   tab = open_tab("/")
-  pick(tab, "boot")
-  keys(tab, "zvvvvv")
+  carry(tab, "boot", "zvvvvv")
   expect tab.count(css(".thread")) == 1
   keys(tab, "<>>")
   tab.click("Turn right")
@@ -85,7 +82,7 @@ test "a stone can't be turned in the neck, or pushed into its wall" {
 
 test "N goes through the stones that are left, and Escape puts one back" {
   tab = open_tab("/")
-  player.seat_boot(tab)
+  player.seat(tab, :boot)
   for stone in ["loaf", "twig", "bean", "pip", "loaf"] {
     tab.press("n")
     expect whereabouts(tab, stone) == [0, 1, 0]
@@ -97,10 +94,10 @@ test "N goes through the stones that are left, and Escape puts one back" {
 
 test "the crow drinks once the water is at the line" {
   tab = open_tab("/")
-  player.seat_boot(tab)
-  player.seat_loaf(tab)
+  player.seat(tab, :boot)
+  player.seat(tab, :loaf)
   expect tab.count(css(".crow.drinking")) == 0
-  player.seat_twig(tab)
+  player.seat(tab, :twig)
   expect tab.count(css(".crow.drinking")) == 1
   expect depth(tab) == 4.0 and gauge(tab) == ["0 squares", "3", "3"]
 }
@@ -108,8 +105,8 @@ test "the crow drinks once the water is at the line" {
 test "Undo takes back one stone at a time, along with any that's in the beak" {
   tab = open_tab("/")
   expect tab.is_disabled("Undo")
-  player.seat_boot(tab)
-  player.seat_loaf(tab)
+  player.seat(tab, :boot)
+  player.seat(tab, :loaf)
   pick(tab, "pip")
   tab.click("Undo")
   expect whereabouts(tab, "loaf") == [1, 0, 0] and whereabouts(tab, "pip") == [1, 0, 0]
@@ -120,9 +117,8 @@ test "Undo takes back one stone at a time, along with any that's in the beak" {
 
 test "Undo brings a hopeless game back, and a refused stone isn't a step to undo" {
   tab = open_tab("/")
-  player.seat_boot(tab)
-  pick(tab, "twig")
-  keys(tab, "<<<.>>>.")
+  player.seat(tab, :boot)
+  carry(tab, "twig", "<<<.>>>.")
   expect tab.is_visible("Still thirsty")
   tab.click("Undo")
   expect not tab.is_visible("Still thirsty") and gauge(tab) == ["7 squares", "1", "3"]
@@ -132,12 +128,11 @@ test "Undo brings a hopeless game back, and a refused stone isn't a step to undo
 
 test "a hint outlines the next seat until a stone goes in, and the next starts from there" {
   tab = open_tab("/")
-  player.seat_boot(tab)
+  player.seat(tab, :boot)
   tab.click("Hint")
   expect news(tab) == "The crow has her eye on the loaf, for the place that glows. 2 stones to go."
   expect player.extent(tab, ".hint") == (1, 1, 2, 2)
-  pick(tab, "pip")
-  keys(tab, ".")
+  carry(tab, "pip", ".")
   expect tab.count(css(".hint")) == 0
   tab.press("h")
   wait(1s)
@@ -199,7 +194,6 @@ test "the sound stays off once it's turned off" {
 
 test "the thread runs from the beak to the stone, and bends round the shoulder" {
   tab = open_tab("/")
-  pick(tab, "pip")
-  keys(tab, "vvvvvv>>")
+  carry(tab, "pip", "vvvvvv>>")
   expect tab.attribute(css(".thread"), "d") == "M 3.50 -6.85 L 3.50 -2.50 L 5.50 -2.50"
 }

@@ -1,6 +1,6 @@
 // Hint and Show me, on the page.
 import test_tabs { BrowserTab, becomes_true, css, open_tab, role, wait }
-import ./player { extent, gauge, keys, news, pick, pose, whereabouts }
+import ./player { carry, extent, gauge, jug_with_flat_twig, keys, news, pick, pose, whereabouts }
 import ./rules/grid { Cell }
 import ./rules/puzzle { Seat }
 import ./rules/stones { Pose }
@@ -9,16 +9,6 @@ with test_tabs
 
 const thinking = "The crow is thinking."
 const loaf_hint = "The crow has her eye on the loaf, for the place that glows. 2 stones to go."
-
-// The twig lies flat on the floor of the Milk Jug, which isn't where the plan has it.
-fn jug_with_twig() -> BrowserTab {
-  tab = open_tab("/")
-  pick(tab, "twig")
-  keys(tab, "vvvzvvvz.")
-  expect pose(tab, "twig") == (3.0, 0.0, -180.0)
-  expect gauge(tab) == ["8 squares", "1", "3"]
-  tab
-}
 
 fn hint(tab: BrowserTab) -> Text {
   tab.click("Hint")
@@ -30,9 +20,8 @@ fn glows(tab: BrowserTab) -> Bool { tab.count(css("#scene .hint")) > 0 }
 
 test "a game that can't be won goes on, and has a hint again after the Undo" {
   set_time_limit(120s)
-  tab = jug_with_twig()
-  pick(tab, "pip")
-  keys(tab, ".")
+  tab = jug_with_flat_twig()
+  carry(tab, "pip", ".")
   expect hint(tab) == "This can't be won as it stands. Undo 1 stone."
   expect not glows(tab) and tab.is_visible("Hint") and tab.count(css(".report")) == 0
   tab.click("Undo")
@@ -42,15 +31,12 @@ test "a game that can't be won goes on, and has a hint again after the Undo" {
 test "she says how many stones to undo" {
   set_time_limit(120s)
   tab = open_tab("/")
-  pick(tab, "bean")
-  keys(tab, "z.")
-  pick(tab, "pip")
-  keys(tab, "<.")
+  carry(tab, "bean", "z.")
+  carry(tab, "pip", "<.")
   expect hint(tab) == "This can't be won as it stands. Undo 2 stones."
 
   tab.visit("/?pitcher=2")
-  pick(tab, "newt")
-  keys(tab, "z.")
+  carry(tab, "newt", "z.")
   expect tab.count(css(".bank button:enabled")) == 5
   expect hint(tab) == "This can't be won as it stands. Undo 1 stone."
 }
@@ -72,7 +58,7 @@ test "when she gives up, she says how far back she finds a win" {
 
 test "the stone in the beak can be moved while she thinks, and asking again does nothing" {
   set_time_limit(120s)
-  tab = jug_with_twig()
+  tab = jug_with_flat_twig()
   pick(tab, "bean")
   tab.click("Hint")
   expect news(tab) == thinking and not glows(tab)
@@ -87,9 +73,8 @@ test "the stone in the beak can be moved while she thinks, and asking again does
 
 test "seating a stone, Undo, Start over or another pitcher drops the question" {
   set_time_limit(120s)
-  tab = jug_with_twig()
-  pick(tab, "pip")
-  keys(tab, "<<h")
+  tab = jug_with_flat_twig()
+  carry(tab, "pip", "<<h")
   expect news(tab) == thinking
   match each("Let go", "Undo", "Start over", "Pitchers") {
     "Pitchers" => player.choose(tab, "The Oil Flask")
@@ -104,9 +89,8 @@ test "seating a stone, Undo, Start over or another pitcher drops the question" {
 
 test "a question that's asked just after another was dropped gets its own answer" {
   set_time_limit(120s)
-  tab = jug_with_twig()
-  pick(tab, "pip")
-  keys(tab, ".huh")
+  tab = jug_with_flat_twig()
+  carry(tab, "pip", ".huh")
   expect news(tab) == thinking
   wait(1s)
   expect news(tab) == loaf_hint
@@ -139,7 +123,7 @@ fn follow_hints(tab: BrowserTab) -> Int {
 
 test "she shows the way from my own stones, and only I let go" {
   set_time_limit(120s)
-  tab = jug_with_twig()
+  tab = jug_with_flat_twig()
   expect hint(tab) == loaf_hint and extent(tab, ".hint") == (4, 1, 2, 2)
   show(tab)
   wait(10s)
@@ -160,8 +144,7 @@ test "she shows the way from my own stones, and only I let go" {
 test "she wins round a stone that was left dry" {
   set_time_limit(120s)
   tab = open_tab("/")
-  pick(tab, "pip")
-  keys(tab, "<<.")
+  carry(tab, "pip", "<<.")
   expect pose(tab, "pip") == (1.0, 5.0, 0.0) and follow_hints(tab) == 3
   expect tab.texts(css(".tally dd"))[0] == "4 of 5"
     and tab.is_visible(role(:img, "2 of 3 feathers"))
@@ -171,8 +154,7 @@ test "she wins round a stone that was left dry" {
 test "she finds a win with seven stones on the bank, and leaves mine where it is" {
   set_time_limit(120s)
   tab = open_tab("/?pitcher=4")
-  pick(tab, "mitten")
-  keys(tab, "z.")
+  carry(tab, "mitten", "z.")
   seated = pose(tab, "mitten")
   expect tab.count(css(".bank button:enabled")) == 7
   expect 5 <= follow_hints(tab) <= 7
@@ -188,10 +170,9 @@ test "from an empty pitcher, her count is the fewest possible and earns three fe
 
 test "Show me takes over the beak, can be stopped and begun again, and saves nothing" {
   set_time_limit(120s)
-  tab = jug_with_twig()
+  tab = jug_with_flat_twig()
   kept = tab.stored(:local, "progress")
-  pick(tab, "bean")
-  keys(tab, "zvvvvvv")
+  carry(tab, "bean", "zvvvvvv")
   dipped = pose(tab, "bean")
   expect hint(tab) == loaf_hint and extent(tab, ".hint") == (4, 1, 2, 2)
   expect whereabouts(tab, "bean") == [0, 1, 0] and pose(tab, "bean") == dipped
@@ -219,7 +200,7 @@ test "Show me takes over the beak, can be stopped and begun again, and saves not
 
 test "Undo still takes back Start over while she's carrying" {
   set_time_limit(120s)
-  tab = jug_with_twig()
+  tab = jug_with_flat_twig()
   tab.click("Start over")
   _ = hint(tab)
   tab.click("Show me")
@@ -234,7 +215,7 @@ test "Undo still takes back Start over while she's carrying" {
 
 test "she makes four moves a second, and the water follows the stone" {
   set_time_limit(120s)
-  tab = jug_with_twig()
+  tab = jug_with_flat_twig()
   _ = hint(tab)
   tab.click("Show me")
   wait(100ms)
@@ -251,7 +232,7 @@ test "she makes four moves a second, and the water follows the stone" {
 
 // The loaf's way is ten slides, and she has made six. It's at the foot of the neck.
 fn jug_with_loaf_on_its_way() -> BrowserTab {
-  tab = jug_with_twig()
+  tab = jug_with_flat_twig()
   _ = hint(tab)
   tab.click("Show me")
   wait(1600ms)
@@ -304,8 +285,8 @@ test "another stone, Undo, Start over or another pitcher stops her too" {
 test "Space pressed twice after H doesn't press the button that was last clicked" {
   set_time_limit(120s)
   tab = open_tab("/")
-  player.seat_boot(tab)
-  player.seat_loaf(tab)
+  player.seat(tab, :boot)
+  player.seat(tab, :loaf)
   tab.click("Undo")
   keys(tab, "hh")
   wait(10s)

@@ -1,6 +1,6 @@
 // Keys that are held down, or that the browser has a use for too.
 import test_tabs { BrowserTab, open_tab }
-import ./player { gauge, keys, pick, pose, whereabouts }
+import ./player { carry, gauge, keys, pick, pose, whereabouts }
 
 with test_tabs
 
@@ -12,8 +12,8 @@ fn hold(tab: BrowserTab, key: Str, repeats: Int) {
 
 test "holding U takes out just one stone, but an arrow goes on repeating" {
   tab = open_tab("/")
-  player.seat_boot(tab)
-  player.seat_loaf(tab)
+  player.seat(tab, :boot)
+  player.seat(tab, :loaf)
   hold(tab, "u", 3)
   for _ in 0..2 {
     expect gauge(tab) == ["7 squares", "1", "3"] and whereabouts(tab, "loaf") == [1, 0, 0]
@@ -27,8 +27,8 @@ test "holding U takes out just one stone, but an arrow goes on repeating" {
 
 test "holding U after Start over brings the game back, and takes nothing out of it" {
   tab = open_tab("/")
-  player.seat_boot(tab)
-  player.seat_loaf(tab)
+  player.seat(tab, :boot)
+  player.seat(tab, :loaf)
   tab.click("Start over")
   hold(tab, "u", 3)
   expect gauge(tab) == ["3 squares", "2", "3"]
@@ -58,8 +58,7 @@ test "with a stone in the beak, Space lets go and presses no button" {
   button = each(player.button_for(stone), player.button_for("loaf"), "Undo", "Start over", "Hint")
   is_mouse_down = each(false, true)
   tab = open_tab("/")
-  pick(tab, "pip")
-  keys(tab, "<<.")
+  carry(tab, "pip", "<<.")
   pick(tab, stone)
   if is_mouse_down {
     tab.hover(button)

@@ -1,6 +1,6 @@
 // Whether the page fits its window. These run in Chromium, mostly with the biggest pitcher.
 import test_tabs { BoundingBox, BrowserTab, css, open_tab, wait }
-import ./player { keys, pick }
+import ./player { carry, keys, pick }
 import ./rules/levels
 
 with test_tabs
@@ -102,8 +102,7 @@ test "everything fits once the game is lost, in dark mode" {
   set_time_limit(120s)
   tab = open_tab("/?pitcher=12")
   tab.set_dark_mode(true)
-  pick(tab, "brick")
-  keys(tab, ".")
+  carry(tab, "brick", ".")
   expect tab.is_visible("Out of reach") and faults(tab) == []
 }
 
@@ -111,10 +110,8 @@ test "everything fits once the game is lost, in dark mode" {
 test "everything fits when the report has its fourth line, and another line wraps" {
   set_time_limit(120s)
   tab = open_tab("/")
-  pick(tab, "pip")
-  keys(tab, "<.")
-  pick(tab, "bean")
-  keys(tab, "vvv<.")
+  carry(tab, "pip", "<.")
+  carry(tab, "bean", "vvv<.")
   expect tab.texts(css(".tally dd"))[1] == "0.7 squares"
   expect tab.is_visible("Out of reach") and faults(tab) == []
 }
@@ -181,8 +178,7 @@ test "wherever she carries a stone, the words can be read and the stone can be s
 test "a stone at the top corner of her range takes a tap and a drag in every window" {
   set_time_limit(120s)
   tab = open_tab("/?pitcher=9")
-  pick(tab, "crook")
-  keys(tab, "z<<<")
+  carry(tab, "crook", "z<<<")
   for (width, height) in windows {
     tab.resize(width, height)
     wait(1s)

@@ -22,20 +22,41 @@ pub fn keys(tab: BrowserTab, letters: Str) {
   }
 }
 
-// These three, in this order, win the first pitcher.
-pub fn seat_boot(tab: BrowserTab) {
-  pick(tab, "boot")
-  keys(tab, "zvvvvvvvx.")
+pub fn carry(tab: BrowserTab, stone: Str, letters: Str) {
+  pick(tab, stone)
+  keys(tab, letters)
 }
 
-pub fn seat_loaf(tab: BrowserTab) {
-  pick(tab, "loaf")
-  keys(tab, "<vvvvvvv<.")
+// Each of these has keys that seat it in the empty Milk Jug.
+pub table JugStone | letters: Str {
+  boot             | "zvvvvvvvx."
+  loaf             | "<vvvvvvv<."
+  twig             | "z."
+  bean             | "zz."
+  pip              | ">."
 }
 
-pub fn seat_twig(tab: BrowserTab) {
-  pick(tab, "twig")
-  keys(tab, "z.")
+pub fn seat(tab: BrowserTab, stone: JugStone) { carry(tab, stone.name, stone.letters) }
+
+// Wins the Milk Jug by its plan.
+pub fn win_first(tab: BrowserTab) {
+  seat(tab, :boot)
+  seat(tab, :loaf)
+  seat(tab, :twig)
+}
+
+// The twig lies flat on the floor of the Milk Jug after a half turn. That isn't where the plan has
+// it, so a hint takes a search.
+pub fn lay_twig_flat(tab: BrowserTab) {
+  carry(tab, "twig", "vvvzvvvz.")
+  expect pose(tab, "twig") == (3.0, 0.0, -180.0)
+  expect gauge(tab) == ["8 squares", "1", "3"]
+}
+
+pub fn jug_with_flat_twig() -> BrowserTab {
+  tab = open_tab("/")
+  lay_twig_flat(tab)
+  tab
 }
 
 // Opens a pitcher with the first stones of its plan already seated, as if from an earlier visit.

@@ -118,8 +118,8 @@ test "a drag from the bank that ends with Space doesn't leave the pointer pullin
 
 test "Space pressed twice doesn't press the button that was last clicked" {
   tab = open_tab("/")
-  player.seat_boot(tab)
-  player.seat_loaf(tab)
+  player.seat(tab, :boot)
+  player.seat(tab, :loaf)
   tab.click("Undo")
   player.keys(tab, "nnnn..")
   expect whereabouts(tab, "pip") == [0, 0, 1]

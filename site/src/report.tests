@@ -1,5 +1,5 @@
 import test_tabs { BrowserTab, css, open_tab, role, wait }
-import ./player { keys, pick, whereabouts }
+import ./player { carry, pick, whereabouts }
 
 with test_tabs
 
@@ -22,11 +22,11 @@ fn crosses(tab: BrowserTab) -> List<(Int, Int)> {
 // right.
 test "a win with the fewest stones earns three feathers, and shows its hollow" {
   tab = open_tab("/")
-  player.seat_boot(tab)
-  player.seat_loaf(tab)
+  player.seat(tab, :boot)
+  player.seat(tab, :loaf)
   expect not tab.is_visible("She drinks!") and tab.count(css("#scene .hollow")) == 0
   expect tab.count(css("#scene .dry")) == 0
-  player.seat_twig(tab)
+  player.seat(tab, :twig)
   expect tab.is_visible("She drinks!") and tab.is_visible(role(:img, "3 of 3 feathers"))
   expect tally(tab) == [
     "Stones used",
@@ -41,12 +41,10 @@ test "a win with the fewest stones earns three feathers, and shows its hollow" {
 
 test "a win with a stone more earns two feathers" {
   tab = open_tab("/")
-  player.seat_boot(tab)
-  player.seat_loaf(tab)
-  pick(tab, "pip")
-  keys(tab, ".")
-  pick(tab, "twig")
-  keys(tab, "z.")
+  player.seat(tab, :boot)
+  player.seat(tab, :loaf)
+  carry(tab, "pip", ".")
+  player.seat(tab, :twig)
   expect tab.is_visible(role(:img, "2 of 3 feathers"))
   expect tab.is_visible("Little by little does the trick. It can be done with 1 stone fewer.")
   expect tally(tab)[..4] == ["Stones used", "4 of 5", "Left above the water", "1 square"]
@@ -56,8 +54,7 @@ test "a win with a stone more earns two feathers" {
 
 test "a stone across the neck ends the game, with the whole belly gone to waste" {
   tab = open_tab("/")
-  pick(tab, "twig")
-  keys(tab, ".")
+  carry(tab, "twig", ".")
   expect tab.is_visible("Still thirsty") and tab.count(css(".feathers")) == 0
   expect tab.is_visible("The stones that are left can't get to enough of the room under the line.")
   expect tally(tab) == [
@@ -81,10 +78,9 @@ test "a stone across the neck ends the game, with the whole belly gone to waste"
 test "pressing again where the report's Undo was doesn't throw the game away" {
   set_time_limit(120s)
   tab = open_tab("/")
-  player.seat_boot(tab)
-  player.seat_loaf(tab)
-  pick(tab, "twig")
-  keys(tab, ".")
+  player.seat(tab, :boot)
+  player.seat(tab, :loaf)
+  carry(tab, "twig", ".")
   expect tab.is_visible("Still thirsty")
   wait(1s)
   tab.hover("Undo")
@@ -101,11 +97,9 @@ test "pressing again where the report's Undo was doesn't throw the game away" {
 // which is just what the bank has, until the pip is wasted on the other ledge.
 test "the game ends when too much stone has been left above the line" {
   tab = open_tab("/")
-  pick(tab, "boot")
-  keys(tab, "z<.")
+  carry(tab, "boot", "z<.")
   expect player.gauge(tab)[0] == "10 squares" and not tab.is_visible("Still thirsty")
-  pick(tab, "pip")
-  keys(tab, ">.")
+  carry(tab, "pip", ">.")
   expect tab.is_visible("There isn't enough stone left on the bank to lift the water to the line.")
 }
 
@@ -127,11 +121,6 @@ test "the last pitcher's report counts each hollow, and leads on to the potter's
 
 const plugged =
   "Dry stone plugs the pitcher just under the line, and the water is caught beneath it."
-
-fn carry(tab: BrowserTab, stone: Str, letters: Str) {
-  pick(tab, stone)
-  keys(tab, letters)
-}
 
 // The heading and the reason that the report shows, and then what a screen reader is told.
 fn ending(tab: BrowserTab) -> List<Text> {
@@ -217,9 +206,7 @@ test "a stone that fills the neck with air beneath it leaves that air to fill" {
 
 test "she drinks when the water is exactly at the line" {
   tab = open_tab("/")
-  player.seat_boot(tab)
-  player.seat_loaf(tab)
-  player.seat_twig(tab)
+  player.win_first(tab)
   expect player.gauge(tab)[0] == "0 squares" and player.depth(tab) == 4.0
   expect tab.is_visible("She drinks!") and tab.is_visible(role(:img, "3 of 3 feathers"))
 }
@@ -271,10 +258,10 @@ test "no other ending has anything out of reach, and nor does a game in play" {
   expect tab.is_visible("There isn't enough stone left on the bank to lift the water to the line.")
   expect not tab.is_visible("Out of reach") and crosses(tab) == []
   tab.click("Undo")
-  player.seat_boot(tab)
-  player.seat_loaf(tab)
+  player.seat(tab, :boot)
+  player.seat(tab, :loaf)
   expect crosses(tab) == []
-  player.seat_twig(tab)
+  player.seat(tab, :twig)
   expect tab.is_visible("She drinks!") and not tab.is_visible("Out of reach") and crosses(tab) == []
 }
 

@@ -1,19 +1,13 @@
 import test_tabs { BrowserTab, css, open_blank_tab, open_tab, role }
-import ./player { choose, gauge, keys, pick, whereabouts }
+import ./player { carry, choose, gauge, keys, pick, whereabouts }
 
 with test_tabs
 
 fn name(tab: BrowserTab) -> Text { tab.texts(css(".brief h2")).join("") }
 
-fn win_first(tab: BrowserTab) {
-  player.seat_boot(tab)
-  player.seat_loaf(tab)
-  player.seat_twig(tab)
-}
-
 test "a win leads on to the next pitcher, and stands on the shelf after a reload" {
   tab = open_tab("/")
-  win_first(tab)
+  player.win_first(tab)
   tab.click("Next pitcher")
   expect name(tab) == "The Oil Flask" and gauge(tab) == ["16 squares", "0", "4"]
   tab.reload()
@@ -25,9 +19,8 @@ test "a win leads on to the next pitcher, and stands on the shelf after a reload
 
 test "the shelf keeps a win's own feathers, even after starting over" {
   tab = open_tab("/")
-  pick(tab, "pip")
-  keys(tab, ">.")
-  win_first(tab)
+  carry(tab, "pip", ">.")
+  player.win_first(tab)
   tab.click("Start over")
   tab.reload()
   expect gauge(tab) == ["11 squares", "0", "3"]
@@ -37,7 +30,7 @@ test "the shelf keeps a win's own feathers, even after starting over" {
 
 test "another pitcher starts afresh, with nothing to undo, but the same one carries on" {
   tab = open_tab("/")
-  player.seat_boot(tab)
+  player.seat(tab, :boot)
   pick(tab, "pip")
   tab.click("Pitchers")
   tab.click("The Milk Jug, 0 of 3 feathers")
@@ -52,8 +45,8 @@ test "another pitcher starts afresh, with nothing to undo, but the same one carr
 
 test "a game is taken up again after a reload, and can still be undone" {
   tab = open_tab("/")
-  player.seat_boot(tab)
-  player.seat_loaf(tab)
+  player.seat(tab, :boot)
+  player.seat(tab, :loaf)
   pick(tab, "pip")
   tab.reload()
   expect gauge(tab) == ["3 squares", "2", "3"] and whereabouts(tab, "pip") == [1, 0, 0]
@@ -65,12 +58,10 @@ test "a game is taken up again after a reload, and can still be undone" {
 test "the stones that remain are drawn where they were seated, after Undo, a reload or Start over" {
   set_time_limit(120s)
   tab = open_tab("/")
-  pick(tab, "pip")
-  keys(tab, ">.")
-  player.seat_boot(tab)
-  player.seat_loaf(tab)
-  pick(tab, "bean")
-  keys(tab, "<.")
+  carry(tab, "pip", ">.")
+  player.seat(tab, :boot)
+  player.seat(tab, :loaf)
+  carry(tab, "bean", "<.")
   expect whereabouts(tab, "bean") == [0, 0, 1]
   seats = [(4.0, 5.0, 0.0), (3.0, 0.0, 0.0), (1.0, 1.0, 0.0)]
   for step in ["undo", "reload"] {
@@ -88,7 +79,7 @@ test "the stones that remain are drawn where they were seated, after Undo, a rel
 test "a link opens its own pitcher, and a bad one opens the first" {
   set_time_limit(120s)
   tab = open_tab("/")
-  player.seat_boot(tab)
+  player.seat(tab, :boot)
   tab.visit("/?pitcher=3")
   expect name(tab) == "The Leaning Ewer" and gauge(tab)[1] == "0"
   tab.visit("/?pitcher={each("0", "-4", "jug", "9223372036854775807")}")
@@ -98,7 +89,7 @@ test "a link opens its own pitcher, and a bad one opens the first" {
 test "a game is still there after a look at another pitcher" {
   set_time_limit(120s)
   tab = open_tab("/")
-  player.seat_boot(tab)
+  player.seat(tab, :boot)
   if each("by a link", "on the shelf") == "by a link" {
     tab.visit("/?pitcher=4")
   } else {
@@ -112,7 +103,7 @@ test "a game is still there after a look at another pitcher" {
 test "a finished pitcher is found as it was left, until Start over empties it for good" {
   set_time_limit(120s)
   tab = open_tab("/")
-  win_first(tab)
+  player.win_first(tab)
   tab.click("Next pitcher")
   choose(tab, "The Milk Jug")
   expect tab.is_visible("She drinks!")
@@ -124,8 +115,8 @@ test "a finished pitcher is found as it was left, until Start over empties it fo
 
 fn wiped_jug() -> BrowserTab {
   tab = open_tab("/")
-  player.seat_boot(tab)
-  player.seat_loaf(tab)
+  player.seat(tab, :boot)
+  player.seat(tab, :loaf)
   tab.click("Start over")
   tab
 }
@@ -135,8 +126,7 @@ test "Undo takes back Start over, and that game is the one that's kept" {
   tab = wiped_jug()
   expect gauge(tab) == ["11 squares", "0", "3"] and tab.is_disabled("Start over")
   expect player.news(tab) == "The pitcher is empty again. Undo brings your stones back."
-  pick(tab, "boot")
-  keys(tab, "u")
+  carry(tab, "boot", "u")
   for is_reloaded in [false, true] {
     if is_reloaded { tab.reload() }
     expect ["boot", "loaf"].all(stone => whereabouts(tab, stone) == [0, 0, 1])
@@ -153,7 +143,7 @@ test "Undo takes back Start over, and that game is the one that's kept" {
 test "Undo brings back a win with its report, and the shelf keeps its feathers throughout" {
   set_time_limit(120s)
   tab = open_tab("/")
-  win_first(tab)
+  player.win_first(tab)
   for button in ["Start over", "Undo"] {
     tab.click(button)
     tab.click("Pitchers")
@@ -168,8 +158,7 @@ test "Undo brings back a win with its report, and the shelf keeps its feathers t
 test "U brings back a loss with its marks, though the button that had the focus has gone" {
   set_time_limit(120s)
   tab = open_tab("/?pitcher=11")
-  pick(tab, "stair")
-  keys(tab, "vvvvvvvvz.")
+  carry(tab, "stair", "vvvvvvvvz.")
   tab.click("Start over")
   expect tab.count(css("#scene .out-of-reach")) == 0
   keys(tab, "u")
@@ -179,8 +168,7 @@ test "U brings back a loss with its marks, though the button that had the focus 
 test "a wiped game can still be brought back after anything that seats no stone" {
   set_time_limit(120s)
   tab = wiped_jug()
-  pick(tab, "boot")
-  keys(tab, ".")
+  carry(tab, "boot", ".")
   tab.press("escape")
   tab.click("Hint")
   choose(tab, "The Milk Jug")
@@ -195,8 +183,7 @@ test "a wiped game is gone once a stone is seated, the page is reloaded or the p
   tab = wiped_jug()
   match each("seated", "reloaded", "left") {
     "seated" => {
-      pick(tab, "pip")
-      keys(tab, ".")
+      carry(tab, "pip", ".")
       tab.click("Undo")
     }
     "reloaded" => tab.reload()
@@ -214,7 +201,7 @@ test "a wiped game is gone once a stone is seated, the page is reloaded or the p
 
 test "a link to no pitcher doesn't lose the game at the first" {
   tab = open_tab("/")
-  player.seat_boot(tab)
+  player.seat(tab, :boot)
   tab.visit("/?pitcher=0")
   expect whereabouts(tab, "boot") == [0, 0, 1]
 }
@@ -222,10 +209,9 @@ test "a link to no pitcher doesn't lose the game at the first" {
 test "a game in one tab outlasts a reload, though another tab has played another pitcher" {
   set_time_limit(120s)
   first = open_tab("/")
-  player.seat_boot(first)
+  player.seat(first, :boot)
   second = open_tab("/?pitcher=2")
-  pick(second, "pip")
-  keys(second, ".")
+  carry(second, "pip", ".")
   first.reload()
   expect whereabouts(first, "boot") == [0, 0, 1]
 }
@@ -234,9 +220,8 @@ test "a win in one tab isn't lost when another tab saves" {
   set_time_limit(120s)
   first = open_tab("/")
   second = open_tab("/?pitcher=2")
-  win_first(first)
-  pick(second, "pip")
-  keys(second, ".")
+  player.win_first(first)
+  carry(second, "pip", ".")
   second.click("Pitchers")
   expect second.is_visible("The Milk Jug, 3 of 3 feathers") and name(second) == "The Oil Flask"
 }
@@ -257,7 +242,7 @@ test "the game goes on when nothing can be saved" {
   tab = open_blank_tab()
   tab.set_storage_full(true)
   tab.visit("/")
-  win_first(tab)
+  player.win_first(tab)
   expect tab.is_visible("She drinks!")
 }
 

@@ -1,6 +1,8 @@
 // Swapping the stone in the beak for another, on the page. All of these are in the Milk Jug.
 import test_tabs { BrowserTab, becomes_true, css, open_tab, wait }
-import ./player { button_for, depth, extent, gauge, keys, news, pick, pose, whereabouts }
+import ./player {
+  button_for, carry, depth, extent, gauge, jug_with_flat_twig, keys, news, pick, pose, whereabouts,
+}
 
 with test_tabs
 
@@ -22,17 +24,6 @@ fn held(tab: BrowserTab, stone: Str) -> (Int, Int, Int) {
 
 fn whole(number: F64) -> Int { number.round().to_int() else panic("it isn't a number") }
 fn is_on_bank(tab: BrowserTab, stone: Str) -> Bool { whereabouts(tab, stone) == [1, 0, 0] }
-
-fn carry(tab: BrowserTab, stone: Str, letters: Str) {
-  pick(tab, stone)
-  keys(tab, letters)
-}
-
-fn jug_with_flat_twig() -> BrowserTab {
-  tab = open_tab("/")
-  carry(tab, "twig", "vvvzvvvz.")
-  tab
-}
 
 test "the loaf takes the pip's place, and can be seated there for good" {
   tab = open_tab("/")

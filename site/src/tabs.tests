@@ -2,7 +2,7 @@
 import json
 import random
 import test_tabs { BrowserTab, becomes_true, css, open_blank_tab, open_tab, role, wait }
-import ./player { choose, gauge, keys, news, pick, pose, whereabouts }
+import ./player { JugStone, carry, choose, gauge, keys, news, pick, pose, whereabouts }
 import ./rules/levels
 import ./rules/progress { Attempt, Progress }
 
@@ -22,12 +22,11 @@ test "a tab shows the stones that another has seated, and adds its own to them" 
   set_time_limit(120s)
   (first, second) = (open_tab("/"), open_tab("/"))
   pick(second, "loaf")
-  player.seat_boot(first)
-  player.seat_loaf(first)
+  player.seat(first, :boot)
+  player.seat(first, :loaf)
   expect second.count(css("#scene .held")) == 0 and gauge(second) == ["3 squares", "2", "3"]
   expect news(second) == changed
-  pick(second, "pip")
-  keys(second, ".")
+  carry(second, "pip", ".")
   for tab in [first, second] {
     for _ in 0..2 {
       expect seated(tab) == ["boot", "loaf", "pip"] and gauge(tab) == ["2 squares", "3", "3"]
@@ -43,7 +42,7 @@ test "a tab follows another's Start over, its Undo and its win" {
   expect seated(second) == [] and second.is_disabled("Undo")
   first.click("Undo")
   expect [first, second].all(tab => seated(tab) == ["boot", "loaf"])
-  player.seat_twig(first)
+  player.seat(first, :twig)
   for tab in [first, second] {
     expect tab.is_visible("She drinks!") and tab.is_visible(role(:img, "3 of 3 feathers"))
     expect tab.texts(css(".tally dd"))[0] == "3 of 5"
@@ -53,16 +52,14 @@ test "a tab follows another's Start over, its Undo and its win" {
 test "play at another pitcher, or a look at this one, disturbs nothing" {
   set_time_limit(120s)
   first = open_tab("/")
-  player.seat_boot(first)
+  player.seat(first, :boot)
   first.click("Start over")
-  pick(first, "pip")
-  keys(first, "vvv")
+  carry(first, "pip", "vvv")
   said = news(first)
 
   second = open_tab("/")
   choose(second, "The Oil Flask")
-  pick(second, "pip")
-  keys(second, ".")
+  carry(second, "pip", ".")
   choose(second, "The Milk Jug")
   expect whereabouts(first, "pip") == [0, 1, 0] and pose(first, "pip") == (3.0, 5.0, 0.0)
   expect news(first) == said
@@ -83,19 +80,10 @@ fn quiet_tab() -> BrowserTab {
   tab
 }
 
-// Each of these has keys that seat it in the empty Milk Jug.
-table Pebble | letters: Str {
-  boot       | "zvvvvvvvx."
-  loaf       | "<vvvvvvv<."
-  twig       | "z."
-  bean       | "zz."
-  pip        | ">."
-}
-
-type Step = seat(Pebble) | hold(Pebble) | undo | start_over | look_away | reload
+type Step = seat(JugStone) | hold(JugStone) | undo | start_over | look_away | reload
 
 // A seat comes up more often than the rest, so that some games get to their end.
-const steps: List<Step> = Pebble.all.map(stone => Step.seat(stone)) + [
+const steps: List<Step> = JugStone.all.map(stone => Step.seat(stone)) + [
   Step.hold(:loaf),
   Step.hold(:pip),
   Step.undo,
@@ -153,7 +141,7 @@ test "whichever tab plays, it plays the game that's kept, and every tab shows th
     expect kept(tab) == expected
     for i, other in tabs {
       expect seated(other) == expected
-      expect Pebble.all.all(stone => whereabouts(other, stone.name).sum(it => it) == 1)
+      expect JugStone.all.all(stone => whereabouts(other, stone.name).sum(it => it) == 1)
       if i == which { continue }
       if expected == before {
         expect other.screen() == screens[i]
@@ -175,8 +163,7 @@ const boot_and_loaf = Attempt { pitcher: 1, seats: levels.all[0].puzzle.plan[..2
 
 test "a tab that hasn't heard of a newer game never saves over it, and shows it instead" {
   tab = quiet_tab()
-  pick(tab, "bean")
-  keys(tab, "z.")
+  carry(tab, "bean", "z.")
   step = each("seat", "undo", "start over", "bring back", "leave", "return")
   if step == "bring back" { tab.click("Start over") }
   if step == "return" { choose(tab, "The Oil Flask") }
@@ -223,8 +210,7 @@ test "a save at another pitcher that a tab hasn't heard of costs neither of them
 test "catching up ends a glow, a question, Show me and a slide" {
   set_time_limit(120s)
   (first, second) = (open_tab("/"), open_tab("/"))
-  pick(first, "twig")
-  keys(first, "vvvzvvvz.")
+  player.lay_twig_flat(first)
   busy = each("thinking", "glowing", "showing", "sliding")
   keys(second, "h")
   expect news(second) == "The crow is thinking."
@@ -247,8 +233,7 @@ test "catching up ends a glow, a question, Show me and a slide" {
 test "the same seats are the same game, however the stones were turned to get there" {
   set_time_limit(120s)
   first = open_tab("/")
-  pick(first, "twig")
-  keys(first, "vvvzvvvz.")
+  player.lay_twig_flat(first)
   pick(first, "pip")
   (before, said) = (first.stored(:local, "progress"), news(first))
   second = open_tab("/?pitcher=2")
@@ -262,12 +247,11 @@ test "the same seats are the same game, however the stones were turned to get th
 test "a tab whose save has failed keeps its stones, and doesn't save them over a newer game" {
   tab = quiet_tab()
   tab.set_storage_full(true)
-  player.seat_boot(tab)
+  player.seat(tab, :boot)
   tab.set_storage_full(false)
   newer = json.encode(Progress { latest: boot_and_loaf })
   tab.store(:local, "progress", newer)
-  pick(tab, "pip")
-  keys(tab, ".")
+  carry(tab, "pip", ".")
   expect seated(tab) == ["boot", "pip"] and tab.stored(:local, "progress") == newer
   expect tab.is_visible("Your changes couldn't be saved on this device.")
 }
