@@ -23,7 +23,7 @@ test "a stone goes from the bank to the beak to the pitcher, and is drawn in jus
   expect whereabouts(tab, "loaf") == [0, 1, 0] and tab.count(css(".crow.hovering")) == 1
   tab.press("left")
   tab.click("Let go")
-  expect whereabouts(tab, "loaf") == [0, 0, 1] and pose(tab, "loaf") == (2.0, 0.0, 0.0)
+  expect whereabouts(tab, "loaf") == [0, 0, 1] and pose(tab, "loaf") == (2, 1, 0)
   expect tab.is_disabled("The loaf, 4 squares")
   expect news(tab) == "The loaf is right under, and all of it lifts the water."
   expect gauge(tab) == ["7 squares", "1", "3"] and depth(tab) == 2.0
@@ -44,7 +44,7 @@ test "the water rises round a stone as it's lowered, and only for the part that'
   pick(tab, "twig")
   tab.click("Turn left")
   keys(tab, "<vvvvv")
-  expect pose(tab, "twig") == (2.0, 3.0, -90.0) and depth(tab) == 1.2
+  expect pose(tab, "twig") == (2, 4, -1) and depth(tab) == 1.2
   keys(tab, "v")
   expect depth(tab) == 1.25
   keys(tab, "v.")
@@ -55,7 +55,7 @@ test "the water rises round a stone as it's lowered, and only for the part that'
 test "a stone that's seated on the neck's ledge lifts nothing" {
   tab = open_tab("/")
   carry(tab, "pip", ">.")
-  expect pose(tab, "pip") == (4.0, 5.0, 0.0) and depth(tab) == 1.2
+  expect pose(tab, "pip") == (4, 6, 0) and depth(tab) == 1.2
   expect news(tab) == "The pip is high and dry, and lifts nothing."
 }
 
@@ -67,7 +67,7 @@ test "the crow keeps hold of a stone that would stick out, and says why" {
   expect news(tab) == "The boot would stick out. Turn it, or lead it further in."
   expect whereabouts(tab, "boot") == [0, 1, 0]
   keys(tab, "z")
-  expect player.extent(tab, ".landing") == (2, 0, 2, 3)
+  expect player.extent(tab, ".landing") == (2, 1, 2, 3)
 }
 
 test "a stone can't be turned in the neck, or pushed into its wall" {
@@ -76,7 +76,7 @@ test "a stone can't be turned in the neck, or pushed into its wall" {
   expect tab.count(css(".thread")) == 1
   keys(tab, "<>>")
   tab.click("Turn right")
-  expect pose(tab, "boot") == (3.0, 3.0, -90.0)
+  expect pose(tab, "boot") == (3, 4, -1)
   expect news(tab) == "There's no room here to swing the boot round."
 }
 
@@ -131,7 +131,7 @@ test "a hint outlines the next seat until a stone goes in, and the next starts f
   player.seat(tab, :boot)
   tab.click("Hint")
   expect news(tab) == "The crow has her eye on the loaf, for the place that glows. 2 stones to go."
-  expect player.extent(tab, ".hint") == (1, 1, 2, 2)
+  expect player.extent(tab, ".hint") == (1, 2, 2, 2)
   carry(tab, "pip", ".")
   expect tab.count(css(".hint")) == 0
   tab.press("h")
@@ -147,7 +147,7 @@ test "the keys leave the stone alone while the help is open" {
   keys(tab, "vn")
   tab.press("escape")
   expect not tab.is_visible("Pick up the next stone")
-  expect pose(tab, "pip") == (3.0, 8.0, 0.0)
+  expect pose(tab, "pip") == (3, 9, 0)
 }
 
 test "the help explains the swap, the dry plug, Hint and Show me" {

@@ -25,7 +25,7 @@ test "a game that can't be won goes on, and has a hint again after the Undo" {
   expect hint(tab) == "This can't be won as it stands. Undo 1 stone."
   expect not glows(tab) and tab.is_visible("Hint") and tab.count(css(".report")) == 0
   tab.click("Undo")
-  expect hint(tab) == loaf_hint and extent(tab, ".hint") == (4, 1, 2, 2)
+  expect hint(tab) == loaf_hint and extent(tab, ".hint") == (4, 2, 2, 2)
 }
 
 test "she says how many stones to undo" {
@@ -68,7 +68,7 @@ test "the stone in the beak can be moved while she thinks, and asking again does
   expect news(tab) == moved and moved != thinking
   wait(1s)
   expect news(tab) == loaf_hint and glows(tab)
-  expect whereabouts(tab, "bean") == [0, 1, 0] and pose(tab, "bean") == (3.0, 7.0, 0.0)
+  expect whereabouts(tab, "bean") == [0, 1, 0] and pose(tab, "bean") == (3, 8, 0)
 }
 
 test "seating a stone, Undo, Start over or another pitcher drops the question" {
@@ -124,10 +124,10 @@ fn follow_hints(tab: BrowserTab) -> Int {
 test "she shows the way from my own stones, and only I let go" {
   set_time_limit(120s)
   tab = jug_with_flat_twig()
-  expect hint(tab) == loaf_hint and extent(tab, ".hint") == (4, 1, 2, 2)
+  expect hint(tab) == loaf_hint and extent(tab, ".hint") == (4, 2, 2, 2)
   show(tab)
   wait(10s)
-  expect pose(tab, "loaf") == (4.0, 1.0, 0.0) and whereabouts(tab, "loaf") == [0, 1, 0]
+  expect pose(tab, "loaf") == (4, 2, 0) and whereabouts(tab, "loaf") == [0, 1, 0]
   expect gauge(tab) == ["4 squares", "1", "3"]
   expect news(tab) == "Let go, and the loaf is in its place."
   keys(tab, ".")
@@ -145,7 +145,7 @@ test "she wins round a stone that was left dry" {
   set_time_limit(120s)
   tab = open_tab("/")
   carry(tab, "pip", "<<.")
-  expect pose(tab, "pip") == (1.0, 5.0, 0.0) and follow_hints(tab) == 3
+  expect pose(tab, "pip") == (1, 6, 0) and follow_hints(tab) == 3
   expect tab.texts(css(".tally dd"))[0] == "4 of 5"
     and tab.is_visible(role(:img, "2 of 3 feathers"))
   expect whereabouts(tab, "bean") == [1, 0, 0]
@@ -174,7 +174,7 @@ test "Show me takes over the beak, can be stopped and begun again, and saves not
   kept = tab.stored(:local, "progress")
   carry(tab, "bean", "zvvvvvv")
   dipped = pose(tab, "bean")
-  expect hint(tab) == loaf_hint and extent(tab, ".hint") == (4, 1, 2, 2)
+  expect hint(tab) == loaf_hint and extent(tab, ".hint") == (4, 2, 2, 2)
   expect whereabouts(tab, "bean") == [0, 1, 0] and pose(tab, "bean") == dipped
 
   tab.click("Show me")
@@ -187,9 +187,9 @@ test "Show me takes over the beak, can be stopped and begun again, and saves not
 
   for _ in 0..2 {
     keys(tab, "h")
-    expect pose(tab, "loaf") == (3.0, 8.0, 0.0)
+    expect pose(tab, "loaf") == (3, 9, 0)
     wait(10s)
-    expect pose(tab, "loaf") == (4.0, 1.0, 0.0)
+    expect pose(tab, "loaf") == (4, 2, 0)
   }
 
   expect tab.stored(:local, "progress") == kept
@@ -208,7 +208,7 @@ test "Undo still takes back Start over while she's carrying" {
   expect whereabouts(tab, "boot") == [0, 1, 0]
   keys(tab, "u")
   wait(10s)
-  expect whereabouts(tab, "twig") == [0, 0, 1] and pose(tab, "twig") == (3.0, 0.0, -180.0)
+  expect whereabouts(tab, "twig") == [0, 0, 1] and pose(tab, "twig") == (3, 1, -2)
   expect ["boot", "loaf", "bean", "pip"].all(stone => whereabouts(tab, stone) == [1, 0, 0])
   expect not glows(tab) and tab.is_visible("Hint")
 }
@@ -221,13 +221,13 @@ test "she makes four moves a second, and the water follows the stone" {
   wait(100ms)
   var seen = List<Text>()
   for _ in 0..11 {
-    (x, y, _) = pose(tab, "loaf")
-    seen.push("{x.to_fixed(0)} {y.to_fixed(0)}, {gauge(tab)[0].cut(' ').0}")
+    (column, row, _) = pose(tab, "loaf")
+    seen.push("{column} {row}, {gauge(tab)[0].cut(' ').0}")
     wait(250ms)
   }
 
-  expect seen[..6] == ["3 8, 8", "3 7, 8", "3 6, 8", "3 5, 8", "2 5, 8", "2 4, 8"]
-  expect seen[6..] == ["2 3, 6", "2 2, 4", "2 1, 4", "3 1, 4", "4 1, 4"]
+  expect seen[..6] == ["3 9, 8", "3 8, 8", "3 7, 8", "3 6, 8", "2 6, 8", "2 5, 8"]
+  expect seen[6..] == ["2 4, 6", "2 3, 4", "2 2, 4", "3 2, 4", "4 2, 4"]
 }
 
 // The loaf's way is ten slides, and she has made six. It's at the foot of the neck.
@@ -236,7 +236,7 @@ fn jug_with_loaf_on_its_way() -> BrowserTab {
   _ = hint(tab)
   tab.click("Show me")
   wait(1600ms)
-  expect pose(tab, "loaf") == (2.0, 3.0, 0.0)
+  expect pose(tab, "loaf") == (2, 4, 0)
   expect news(tab) == "Watch how the crow takes the loaf in."
   tab
 }
@@ -244,12 +244,7 @@ fn jug_with_loaf_on_its_way() -> BrowserTab {
 test "a key stops her where she is, and then acts as usual" {
   set_time_limit(120s)
   tab = jug_with_loaf_on_its_way()
-  (key, end) = each(
-    ("^", (2.0, 4.0, 0.0)),
-    ("<", (2.0, 3.0, 0.0)),
-    ("z", (3.0, 2.0, -90.0)),
-    (".", (2.0, 1.0, 0.0)),
-  )
+  (key, end) = each(("^", (2, 5, 0)), ("<", (2, 4, 0)), ("z", (3, 3, -1)), (".", (2, 2, 0)))
 
   keys(tab, key)
   wait(10s)
@@ -261,13 +256,13 @@ test "a key stops her where she is, and then acts as usual" {
 test "taking hold of the stone stops her, and so does a tap that leads it elsewhere" {
   set_time_limit(120s)
   tab = jug_with_loaf_on_its_way()
-  (x, y, is_tap, end) =
-    each((2.5, -3.5, false, (2.0, 3.0, 0.0)), (1.5, -1.5, true, (1.0, 1.0, 0.0)))
-  tab.point_at(css("#scene"), x, y)
+  (column, row, is_tap) = each((2, 4, false), (1, 2, true))
+  player.point(tab, column, row)
   tab.pointer_down()
   if is_tap { tab.pointer_up() }
   wait(10s)
-  expect pose(tab, "loaf") == end and news(tab).starts_with("Drag the loaf") and glows(tab)
+  expect pose(tab, "loaf") == (column, row, 0)
+  expect news(tab).starts_with("Drag the loaf") and glows(tab)
 }
 
 test "another stone, Undo, Start over or another pitcher stops her too" {
@@ -279,7 +274,7 @@ test "another stone, Undo, Start over or another pitcher stops her too" {
   wait(10s)
   expect news(tab) == said and tab.count(css("#scene [data-stone=loaf]")) == 0
   expect glows(tab) == (button == player.button_for("pip"))
-  if glows(tab) { expect pose(tab, "pip") == (2.0, 3.0, 0.0) }
+  if glows(tab) { expect pose(tab, "pip") == (2, 4, 0) }
 }
 
 test "Space pressed twice after H doesn't press the button that was last clicked" {

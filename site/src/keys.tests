@@ -22,7 +22,7 @@ test "holding U takes out just one stone, but an arrow goes on repeating" {
 
   pick(tab, "pip")
   hold(tab, "down", 2)
-  expect pose(tab, "pip") == (3.0, 5.0, 0.0)
+  expect pose(tab, "pip") == (3, 6, 0)
 }
 
 test "holding U after Start over brings the game back, and takes nothing out of it" {

@@ -182,17 +182,15 @@ test "a stone at the top corner of her range takes a tap and a drag in every win
   for (width, height) in windows {
     tab.resize(width, height)
     wait(1s)
-    tab.point_at(css("#scene"), -0.5, -14.5)
-    tab.pointer_down()
-    tab.pointer_up()
-    expect player.pose(tab, "crook") == (-1.0, 12.0, 0.0)
+    player.tap(tab, -1, 15)
+    expect player.pose(tab, "crook") == (-1, 13, 0)
     keys(tab, "z")
     wait(1s)
     tab.pointer_down()
-    tab.point_at(css("#scene"), 2.5, -14.5)
+    player.point(tab, 2, 15)
     tab.pointer_up()
     wait(1s)
-    expect player.pose(tab, "crook") == (2.0, 12.0, -90.0)
+    expect player.pose(tab, "crook") == (2, 13, -1)
     keys(tab, "<<<")
   }
 }

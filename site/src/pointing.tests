@@ -1,18 +1,7 @@
-import test_tabs { BrowserTab, css, open_blank_tab, open_tab, wait }
-import ./player { button_for, pick, pose, whereabouts }
+import test_tabs { css, open_blank_tab, open_tab, wait }
+import ./player { button_for, pick, point, pose, tap, whereabouts }
 
 with test_tabs
-
-// Points at the middle of a cell. The browser works out where that is on the screen.
-fn point(tab: BrowserTab, x: Int, y: Int) {
-  tab.point_at(css("#scene"), F64(x) + 0.5, -F64(y) - 0.5)
-}
-
-fn tap(tab: BrowserTab, x: Int, y: Int) {
-  point(tab, x, y)
-  tab.pointer_down()
-  tab.pointer_up()
-}
 
 test "a tap leads the stone round the shoulder to a cell, whatever the window's shape" {
   set_time_limit(120s)
@@ -20,53 +9,53 @@ test "a tap leads the stone round the shoulder to a cell, whatever the window's 
   (width, height) = each((1280, 800), (1000, 1100), (390, 800))
   tab.resize(width, height)
   pick(tab, "pip")
-  tap(tab, 5, 2)
+  tap(tab, 5, 3)
   wait(1s)
-  expect pose(tab, "pip") == (5.0, 2.0, 0.0) and whereabouts(tab, "pip") == [0, 1, 0]
+  expect pose(tab, "pip") == (5, 3, 0) and whereabouts(tab, "pip") == [0, 1, 0]
 }
 
 test "a tap on the stone turns it, and so does a right click" {
   tab = open_tab("/")
   pick(tab, "twig")
-  tap(tab, 4, 8)
-  expect pose(tab, "twig") == (3.0, 8.0, 90.0)
+  tap(tab, 4, 9)
+  expect pose(tab, "twig") == (3, 9, 1)
   tab.right_click(css("#scene"))
   wait(1s)
-  expect pose(tab, "twig") == (3.0, 8.0, 180.0)
+  expect pose(tab, "twig") == (3, 9, 2)
 }
 
 test "a dragged stone keeps its place under the pointer" {
   tab = open_tab("/")
   pick(tab, "loaf")
-  point(tab, 4, 9)
+  point(tab, 4, 10)
   tab.pointer_down()
-  point(tab, 5, 2)
+  point(tab, 5, 3)
   tab.pointer_up()
   wait(1s)
-  expect pose(tab, "loaf") == (4.0, 1.0, 0.0)
+  expect pose(tab, "loaf") == (4, 2, 0)
 }
 
 test "a stone that catches in the neck goes on to the pointer once it's turned" {
   tab = open_tab("/")
   pick(tab, "twig")
-  point(tab, 3, 8)
+  point(tab, 3, 9)
   tab.pointer_down()
-  point(tab, 3, 1)
+  point(tab, 3, 2)
   wait(1s)
-  expect pose(tab, "twig") == (3.0, 5.0, 0.0)
+  expect pose(tab, "twig") == (3, 6, 0)
   tab.press("x")
   wait(1s)
-  expect pose(tab, "twig") == (3.0, 1.0, 90.0)
+  expect pose(tab, "twig") == (3, 2, 1)
 }
 
 test "a stone can be dragged straight from the bank, and stays in the beak afterward" {
   tab = open_tab("/")
   tab.hover(button_for("bean"))
   tab.pointer_down()
-  point(tab, 1, 1)
+  point(tab, 1, 2)
   tab.pointer_up()
   wait(1s)
-  expect pose(tab, "bean") == (1.0, 1.0, 0.0) and whereabouts(tab, "bean") == [0, 1, 0]
+  expect pose(tab, "bean") == (1, 2, 0) and whereabouts(tab, "bean") == [0, 1, 0]
   pick(tab, "bean")
   expect whereabouts(tab, "bean") == [1, 0, 0]
 }
@@ -74,18 +63,18 @@ test "a stone can be dragged straight from the bank, and stays in the beak after
 test "a stone that's let go on its way is seated where it was sent" {
   tab = open_tab("/")
   pick(tab, "pip")
-  tap(tab, 5, 2)
+  tap(tab, 5, 3)
   tab.press("space")
-  expect pose(tab, "pip") == (5.0, 1.0, 0.0) and whereabouts(tab, "pip") == [0, 0, 1]
+  expect pose(tab, "pip") == (5, 2, 0) and whereabouts(tab, "pip") == [0, 0, 1]
 }
 
 test "a stone that's picked up doesn't follow the last one's path" {
   tab = open_tab("/")
   pick(tab, "pip")
-  tap(tab, 5, 2)
+  tap(tab, 5, 3)
   tab.press("n")
   wait(1s)
-  expect pose(tab, "boot") == (3.0, 8.0, 0.0)
+  expect pose(tab, "boot") == (3, 9, 0)
 }
 
 test "a touch that's canceled leaves the stone in the beak, and no longer pulls it" {
@@ -100,20 +89,20 @@ test "a touch that's canceled leaves the stone in the beak, and no longer pulls 
   wait(1s)
 
   // It was lying on the ledge, so it has turned about its right end.
-  expect pose(tab, "twig") == (4.0, 6.0, 90.0) and whereabouts(tab, "twig") == [0, 1, 0]
+  expect pose(tab, "twig") == (4, 7, 1) and whereabouts(tab, "twig") == [0, 1, 0]
 }
 
 test "a drag from the bank that ends with Space doesn't leave the pointer pulling" {
   tab = open_tab("/")
   tab.hover(button_for("bean"))
   tab.pointer_down()
-  point(tab, 2, 0)
+  point(tab, 2, 1)
   tab.press("space")
   tab.pointer_up()
   tab.press("n")
-  point(tab, 1, 7)
+  point(tab, 1, 8)
   wait(1s)
-  expect pose(tab, "bean") == (2.0, 0.0, 0.0) and pose(tab, "boot") == (3.0, 8.0, 0.0)
+  expect pose(tab, "bean") == (2, 1, 0) and pose(tab, "boot") == (3, 9, 0)
 }
 
 test "Space pressed twice doesn't press the button that was last clicked" {
@@ -135,19 +124,19 @@ test "Space in the middle of a drag from the bank only lets go" {
   tab = open_tab("/")
   tab.hover(button_for("boot"))
   tab.pointer_down()
-  point(tab, 3, 7)
+  point(tab, 3, 8)
   tab.press("space")
   tab.pointer_up()
   wait(1s)
-  expect whereabouts(tab, "boot") == [0, 1, 0] and pose(tab, "boot") == (3.0, 7.0, 0.0)
+  expect whereabouts(tab, "boot") == [0, 1, 0] and pose(tab, "boot") == (3, 8, 0)
   expect player.news(tab) == "The boot would stick out. Turn it, or lead it further in."
 
   tab.press("escape")
   tab.hover(button_for("pip"))
   tab.pointer_down()
-  point(tab, 3, 1)
+  point(tab, 3, 2)
   tab.press("space")
   tab.pointer_up()
-  expect whereabouts(tab, "pip") == [0, 0, 1] and pose(tab, "pip") == (3.0, 0.0, 0.0)
+  expect whereabouts(tab, "pip") == [0, 0, 1] and pose(tab, "pip") == (3, 1, 0)
   expect player.gauge(tab)[0] == "10 squares"
 }

@@ -1,22 +1,7 @@
 import test_tabs { BrowserTab, css, open_tab, role, wait }
-import ./player { carry, pick, whereabouts }
+import ./player { carry, crosses, pick, tally, whereabouts }
 
 with test_tabs
-
-fn tally(tab: BrowserTab) -> List<Text> { tab.texts(css(".tally dt, .tally dd")) }
-
-// The row and the column of each square that's marked out of reach. Rows count from 1.
-fn crosses(tab: BrowserTab) -> List<(Int, Int)> {
-  marks = "#scene .out-of-reach"
-  found = List.filled_by(tab.count(css(marks)), i => {
-    path = tab.attribute(css("#scene :nth-child({i + 1} of .out-of-reach)"), "d")
-      else panic("it isn't a path")
-    middle = path.split(' ').list().filter_map(word => word.to_float()?.floor().to_int())
-    (-middle[1], middle[0])
-  })
-
-  found.sorted()
-}
 
 // The finished pitcher is the one that's drawn in levels.stet. Three cells are shut in on the
 // right.
@@ -36,7 +21,7 @@ test "a win with the fewest stones earns three feathers, and shows its hollow" {
     "1 hollow shut in",
     "3 squares",
   ]
-  expect player.extent(tab, ".hollow") == (4, 1, 2, 2)
+  expect player.extent(tab, ".hollow") == (4, 2, 2, 2)
 }
 
 test "a win with a stone more earns two feathers" {
@@ -219,7 +204,7 @@ test "room that's open to the neck but out of reach is counted and marked, even 
   for _ in 0..2 {
     expect player.gauge(tab)[0] == "8 squares"
     expect tally(tab)[4..] == ["0 hollows shut in", "0 squares", "Out of reach", "7 squares"]
-    expect crosses(tab) == [(1, 3), (1, 4), (2, 1), (2, 4), (2, 5), (3, 1), (3, 5)]
+    expect crosses(tab) == [(3, 1), (4, 1), (1, 2), (4, 2), (5, 2), (1, 3), (5, 3)]
     expect tab.count(css(".tally .key.out-of-reach")) == 1
     tab.reload()
   }
@@ -231,7 +216,7 @@ test "a square that's shut in isn't marked out of reach as well" {
   carry(tab, "pip", ".")
   expect player.gauge(tab)[0] == "6 squares"
   expect tally(tab)[4..] == ["1 hollow shut in", "5 squares", "Out of reach", "2 squares"]
-  expect crosses(tab) == [(2, 1), (3, 1)] and player.extent(tab, ".hollow") == (4, 0, 2, 3)
+  expect crosses(tab) == [(1, 2), (1, 3)] and player.extent(tab, ".hollow") == (4, 1, 2, 3)
 }
 
 // The left end of row 4 is empty too, but it's above the stair's foot, and the bean can drop into
@@ -243,7 +228,7 @@ test "one stone can put the slipper's whole toe out of reach, until it's undone"
   expect tally(tab)[4..] == ["0 hollows shut in", "0 squares", "Out of reach", "27 squares"]
   rows = [(1, 3, 8), (2, 2, 9), (3, 3, 9), (4, 4, 6), (4, 8, 9), (5, 4, 4)]
   expect crosses(tab) == rows.flat_map(
-    ((row, first, last)) => List.filled_by(last - first + 1, i => (row, first + i))
+    ((row, first, last)) => List.filled_by(last - first + 1, i => (first + i, row))
   )
   tab.click("Undo")
   expect crosses(tab) == [] and not tab.is_visible("Out of reach")

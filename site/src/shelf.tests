@@ -63,7 +63,7 @@ test "the stones that remain are drawn where they were seated, after Undo, a rel
   player.seat(tab, :loaf)
   carry(tab, "bean", "<.")
   expect whereabouts(tab, "bean") == [0, 0, 1]
-  seats = [(4.0, 5.0, 0.0), (3.0, 0.0, 0.0), (1.0, 1.0, 0.0)]
+  seats = [(4, 6, 0), (3, 1, 0), (1, 2, 0)]
   for step in ["undo", "reload"] {
     if step == "undo" { tab.click("Undo") } else { tab.reload() }
     expect ["pip", "boot", "loaf"].map(stone => player.pose(tab, stone)) == seats
@@ -131,8 +131,7 @@ test "Undo takes back Start over, and that game is the one that's kept" {
     if is_reloaded { tab.reload() }
     expect ["boot", "loaf"].all(stone => whereabouts(tab, stone) == [0, 0, 1])
     expect ["twig", "bean", "pip"].all(stone => whereabouts(tab, stone) == [1, 0, 0])
-    expect ["boot", "loaf"].map(stone => player.pose(tab, stone))
-      == [(3.0, 0.0, 0.0), (1.0, 1.0, 0.0)]
+    expect ["boot", "loaf"].map(stone => player.pose(tab, stone)) == [(3, 1, 0), (1, 2, 0)]
     expect gauge(tab) == ["3 squares", "2", "3"]
   }
 

@@ -1,7 +1,8 @@
 // Swapping the stone in the beak for another, on the page. All of these are in the Milk Jug.
 import test_tabs { BrowserTab, becomes_true, css, open_tab, wait }
 import ./player {
-  button_for, carry, depth, extent, gauge, jug_with_flat_twig, keys, news, pick, pose, whereabouts,
+  button_for, carry, depth, extent, gauge, held, jug_with_flat_twig, keys, news, pick, pose, tap,
+  whereabouts,
 }
 
 with test_tabs
@@ -11,18 +12,6 @@ const above_the_mouth = (3, 9, 0)
 const loaf_picked_up =
   "Drag the loaf down the neck, tap it to turn it, and let go when it's in place."
 
-// The column and row of a stone in the beak, as the picture's description counts them, and how many
-// times it's turned right.
-fn held(tab: BrowserTab, stone: Str) -> (Int, Int, Int) {
-  expect whereabouts(tab, stone) == [0, 1, 0]
-  (x, y, degrees) = pose(tab, stone)
-  (column, row) = (whole(x), whole(y) + 1)
-  description = tab.attribute(css("#scene"), "aria-label") else panic("it has no description")
-  expect description.ends_with("The {stone} is at column {column}, row {row}.")
-  (column, row, whole(degrees / 90.0).floor_mod(4))
-}
-
-fn whole(number: F64) -> Int { number.round().to_int() else panic("it isn't a number") }
 fn is_on_bank(tab: BrowserTab, stone: Str) -> Bool { whereabouts(tab, stone) == [1, 0, 0] }
 
 test "the loaf takes the pip's place, and can be seated there for good" {
@@ -30,21 +19,21 @@ test "the loaf takes the pip's place, and can be seated there for good" {
   carry(tab, "pip", "vvvvvvvv")
   kept = tab.stored(:local, "progress")
   pick(tab, "loaf")
-  expect held(tab, "loaf") == (3, 1, 0) and extent(tab, ".landing") == (3, 0, 2, 2)
+  expect held(tab, "loaf") == (3, 1, 0) and extent(tab, ".landing") == (3, 1, 2, 2)
   expect news(tab) == "The loaf takes the pip's place." and is_on_bank(tab, "pip")
   expect gauge(tab) == ["7 squares", "0", "3"] and depth(tab) == 2.0
   expect tab.stored(:local, "progress") == kept
 
   keys(tab, ".")
   tab.reload()
-  expect whereabouts(tab, "loaf") == [0, 0, 1] and pose(tab, "loaf") == (3.0, 0.0, 0.0)
+  expect whereabouts(tab, "loaf") == [0, 0, 1] and pose(tab, "loaf") == (3, 1, 0)
 }
 
 test "a stone is turned right until it fits, and starts above the mouth if it never does" {
   tab = open_tab("/")
   carry(tab, "pip", "vvvvvvvv>")
   pick(tab, "loaf")
-  expect held(tab, "loaf") == (4, 1, 3) and extent(tab, ".landing") == (3, 0, 2, 2)
+  expect held(tab, "loaf") == (4, 1, 3) and extent(tab, ".landing") == (3, 1, 2, 2)
 
   keys(tab, "n")
   expect held(tab, "twig") == above_the_mouth and is_on_bank(tab, "loaf")
@@ -79,7 +68,7 @@ test "a swap that makes a dry plug doesn't end the game until it's let go" {
   tab = jug_with_flat_twig()
   carry(tab, "pip", "vvvvvvv>")
   carry(tab, "loaf", ".")
-  expect whereabouts(tab, "loaf") == [0, 0, 1] and pose(tab, "loaf") == (4.0, 1.0, 0.0)
+  expect whereabouts(tab, "loaf") == [0, 0, 1] and pose(tab, "loaf") == (4, 2, 0)
   carry(tab, "pip", "vvvvvv")
   pick(tab, "boot")
   expect held(tab, "boot") == (3, 3, 3) and gauge(tab) == ["1 square", "2", "3"]
@@ -101,9 +90,9 @@ test "Show me begins above the mouth, and its place goes on glowing after a swap
   expect held(tab, "loaf") == (4, 2, 0)
 
   pick(tab, "bean")
-  expect held(tab, "bean") == (4, 2, 0) and extent(tab, ".landing") == (4, 1, 2, 1)
+  expect held(tab, "bean") == (4, 2, 0) and extent(tab, ".landing") == (4, 2, 2, 1)
   expect gauge(tab)[0] == "6 squares"
-  expect extent(tab, ".hint") == (4, 1, 2, 2) and tab.is_visible("Show me")
+  expect extent(tab, ".hint") == (4, 2, 2, 2) and tab.is_visible("Show me")
 }
 
 test "Undo still takes back Start over after a swap" {
@@ -111,7 +100,7 @@ test "Undo still takes back Start over after a swap" {
   tab.click("Start over")
   carry(tab, "pip", "vvvvvvvv")
   carry(tab, "loaf", "u")
-  expect whereabouts(tab, "twig") == [0, 0, 1] and pose(tab, "twig") == (3.0, 0.0, -180.0)
+  expect whereabouts(tab, "twig") == [0, 0, 1] and pose(tab, "twig") == (3, 1, -2)
   expect ["boot", "loaf", "bean", "pip"].all(stone => is_on_bank(tab, stone))
   expect gauge(tab)[0] == "8 squares"
 }
@@ -120,7 +109,7 @@ test "Undo still takes back Start over after a swap" {
 fn jug_with_upright_twig() -> BrowserTab {
   tab = open_tab("/")
   carry(tab, "twig", "z<.")
-  expect pose(tab, "twig") == (2.0, 1.0, -90.0)
+  expect pose(tab, "twig") == (2, 2, -1)
   tab
 }
 
@@ -141,23 +130,17 @@ test "a way of lying that has no path is passed over for a later one that has" {
   expect held(tab, "boot") == (3, 3, 3) and news(tab) == "The boot takes the pip's place."
 }
 
-fn send_to(tab: BrowserTab, column: Int, row: Int) {
-  tab.point_at(css("#scene"), F64(column) + 0.5, 0.5 - F64(row))
-  tab.pointer_down()
-  tab.pointer_up()
-}
-
 test "a stone that's still sliding is swapped where it was sent, in the pitcher or out of it" {
   tab = open_tab("/")
   pick(tab, "pip")
-  send_to(tab, 4, 2)
+  tap(tab, 4, 2)
   expect held(tab, "pip") != (4, 2, 0)
   keys(tab, "n")
   wait(1s)
   expect held(tab, "boot") == (4, 2, 0)
 
   pick(tab, "pip")
-  send_to(tab, 2, 8)
+  tap(tab, 2, 8)
   expect held(tab, "pip").1 < 7
   pick(tab, "loaf")
   wait(1s)
@@ -186,5 +169,5 @@ test "a swap while she thinks doesn't drop the question" {
   expect news(tab) == "The crow is thinking."
   keys(tab, "n")
   wait(1s)
-  expect held(tab, "boot") == (4, 2, 0) and extent(tab, ".hint") == (4, 1, 2, 2)
+  expect held(tab, "boot") == (4, 2, 0) and extent(tab, ".hint") == (4, 2, 2, 2)
 }

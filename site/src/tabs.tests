@@ -61,7 +61,7 @@ test "play at another pitcher, or a look at this one, disturbs nothing" {
   choose(second, "The Oil Flask")
   carry(second, "pip", ".")
   choose(second, "The Milk Jug")
-  expect whereabouts(first, "pip") == [0, 1, 0] and pose(first, "pip") == (3.0, 5.0, 0.0)
+  expect whereabouts(first, "pip") == [0, 1, 0] and pose(first, "pip") == (3, 6, 0)
   expect news(first) == said
   keys(first, "u")
   expect seated(first) == ["boot"]
@@ -218,9 +218,7 @@ test "catching up ends a glow, a question, Show me and a slide" {
   if busy == "showing" { keys(second, "h") }
   if busy == "sliding" {
     pick(second, "pip")
-    second.point_at(css("#scene"), 5.5, -2.5)
-    second.pointer_down()
-    second.pointer_up()
+    player.tap(second, 5, 3)
   }
 
   keys(first, "u")
