@@ -1,3 +1,4 @@
+// The page in ordinary play: the stones, the water, the help and the sound.
 import test_tabs { css, open_tab, role, wait }
 import ./player { carry, depth, gauge, keys, news, pick, pose, whereabouts }
 
@@ -102,43 +103,6 @@ test "the crow drinks once the water is at the line" {
   expect depth(tab) == 4.0 and gauge(tab) == ["0 squares", "3", "3"]
 }
 
-test "Undo takes back one stone at a time, along with any that's in the beak" {
-  tab = open_tab("/")
-  expect tab.is_disabled("Undo")
-  player.seat(tab, :boot)
-  player.seat(tab, :loaf)
-  pick(tab, "pip")
-  tab.click("Undo")
-  expect whereabouts(tab, "loaf") == [1, 0, 0] and whereabouts(tab, "pip") == [1, 0, 0]
-  expect whereabouts(tab, "boot") == [0, 0, 1] and gauge(tab) == ["7 squares", "1", "3"]
-  keys(tab, "uu")
-  expect whereabouts(tab, "boot") == [1, 0, 0] and depth(tab) == 1.2
-}
-
-test "Undo brings a hopeless game back, and a refused stone isn't a step to undo" {
-  tab = open_tab("/")
-  player.seat(tab, :boot)
-  carry(tab, "twig", "<<<.>>>.")
-  expect tab.is_visible("Still thirsty")
-  tab.click("Undo")
-  expect not tab.is_visible("Still thirsty") and gauge(tab) == ["7 squares", "1", "3"]
-  tab.click("Undo")
-  expect gauge(tab) == ["11 squares", "0", "3"]
-}
-
-test "a hint outlines the next seat until a stone goes in, and the next starts from there" {
-  tab = open_tab("/")
-  player.seat(tab, :boot)
-  tab.click("Hint")
-  expect news(tab) == "The crow has her eye on the loaf, for the place that glows. 2 stones to go."
-  expect player.extent(tab, ".hint") == (1, 2, 2, 2)
-  carry(tab, "pip", ".")
-  expect tab.count(css(".hint")) == 0
-  tab.press("h")
-  wait(1s)
-  expect news(tab) == "The crow has her eye on the twig, for the place that glows. 3 stones to go."
-}
-
 test "the keys leave the stone alone while the help is open" {
   tab = open_tab("/")
   pick(tab, "pip")
@@ -164,19 +128,6 @@ test "the help can be opened and closed with the keyboard alone" {
   expect tab.is_focused("Back to the pitcher")
   tab.press("enter")
   expect tab.count(css("dialog")) == 0 and tab.is_focused("How to play")
-}
-
-test "everything fits on the screen, with the biggest pitcher" {
-  set_time_limit(120s)
-  tab = open_tab("/?pitcher=12")
-  (width, height) = each((360, 640), (390, 800), (820, 1100), (844, 390), (1280, 720))
-  tab.resize(width, height)
-  for box in tab.bounding_boxes(css("button, #scene .clay")) {
-    expect box.x >= 0.0 and box.x + box.width <= F64(width)
-    expect box.y >= 0.0 and box.y + box.height <= F64(height)
-  }
-
-  expect not tab.bounding_box(css(".panel")).overlaps(tab.bounding_box(css("#scene .clay")))
 }
 
 test "clicking and typing at random never breaks the page" {

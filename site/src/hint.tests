@@ -18,6 +18,19 @@ fn hint(tab: BrowserTab) -> Text {
 
 fn glows(tab: BrowserTab) -> Bool { tab.count(css("#scene .hint")) > 0 }
 
+test "a hint outlines the next seat until a stone goes in, and the next starts from there" {
+  tab = open_tab("/")
+  player.seat(tab, :boot)
+  tab.click("Hint")
+  expect news(tab) == "The crow has her eye on the loaf, for the place that glows. 2 stones to go."
+  expect extent(tab, ".hint") == (1, 2, 2, 2)
+  carry(tab, "pip", ".")
+  expect tab.count(css(".hint")) == 0
+  tab.press("h")
+  wait(1s)
+  expect news(tab) == "The crow has her eye on the twig, for the place that glows. 3 stones to go."
+}
+
 test "a game that can't be won goes on, and has a hint again after the Undo" {
   set_time_limit(120s)
   tab = jug_with_flat_twig()
@@ -275,16 +288,4 @@ test "another stone, Undo, Start over or another pitcher stops her too" {
   expect news(tab) == said and tab.count(css("#scene [data-stone=loaf]")) == 0
   expect glows(tab) == (button == player.button_for("pip"))
   if glows(tab) { expect pose(tab, "pip") == (2, 4, 0) }
-}
-
-test "Space pressed twice after H doesn't press the button that was last clicked" {
-  set_time_limit(120s)
-  tab = open_tab("/")
-  player.seat(tab, :boot)
-  player.seat(tab, :loaf)
-  tab.click("Undo")
-  keys(tab, "hh")
-  wait(10s)
-  keys(tab, "..")
-  expect whereabouts(tab, "loaf") == [0, 0, 1]
 }

@@ -1,6 +1,6 @@
-// Keys that are held down, or that the browser has a use for too.
-import test_tabs { BrowserTab, open_tab }
-import ./player { carry, gauge, keys, pick, pose, whereabouts }
+// Keys that are held down, and Space, which the browser has a use for too.
+import test_tabs { BrowserTab, open_tab, wait }
+import ./player { button_for, carry, gauge, keys, pick, point, pose, whereabouts }
 
 with test_tabs
 
@@ -55,7 +55,7 @@ test "however long a key is held, it's just one Undo" {
 test "with a stone in the beak, Space lets go and presses no button" {
   set_time_limit(120s)
   stone = each("boot", "bean")
-  button = each(player.button_for(stone), player.button_for("loaf"), "Undo", "Start over", "Hint")
+  button = each(button_for(stone), button_for("loaf"), "Undo", "Start over", "Hint")
   is_mouse_down = each(false, true)
   tab = open_tab("/")
   carry(tab, "pip", "<<.")
@@ -83,6 +83,61 @@ test "once Space has let go and come up, it presses the button that has the focu
   tab.focus("Undo")
   keys(tab, ".")
   expect gauge(tab)[1] == "0"
-  tab.press_in(player.button_for("loaf"), "space")
+  tab.press_in(button_for("loaf"), "space")
   expect whereabouts(tab, "loaf") == [0, 1, 0]
+}
+
+test "Space pressed twice doesn't press the button that was last clicked" {
+  tab = open_tab("/")
+  player.seat(tab, :boot)
+  player.seat(tab, :loaf)
+  tab.click("Undo")
+  keys(tab, "nnnn..")
+  expect whereabouts(tab, "pip") == [0, 0, 1]
+}
+
+test "Space pressed twice after H doesn't press the button that was last clicked" {
+  set_time_limit(120s)
+  tab = open_tab("/")
+  player.seat(tab, :boot)
+  player.seat(tab, :loaf)
+  tab.click("Undo")
+  keys(tab, "hh")
+  wait(10s)
+  keys(tab, "..")
+  expect whereabouts(tab, "loaf") == [0, 0, 1]
+}
+
+test "Space in the middle of a drag from the bank only lets go" {
+  tab = open_tab("/")
+  tab.hover(button_for("boot"))
+  tab.pointer_down()
+  point(tab, 3, 8)
+  tab.press("space")
+  tab.pointer_up()
+  wait(1s)
+  expect whereabouts(tab, "boot") == [0, 1, 0] and pose(tab, "boot") == (3, 8, 0)
+  expect player.news(tab) == "The boot would stick out. Turn it, or lead it further in."
+
+  tab.press("escape")
+  tab.hover(button_for("pip"))
+  tab.pointer_down()
+  point(tab, 3, 2)
+  tab.press("space")
+  tab.pointer_up()
+  expect whereabouts(tab, "pip") == [0, 0, 1] and pose(tab, "pip") == (3, 1, 0)
+  expect gauge(tab)[0] == "10 squares"
+}
+
+test "a drag from the bank that ends with Space doesn't leave the pointer pulling" {
+  tab = open_tab("/")
+  tab.hover(button_for("bean"))
+  tab.pointer_down()
+  point(tab, 2, 1)
+  tab.press("space")
+  tab.pointer_up()
+  tab.press("n")
+  point(tab, 1, 8)
+  wait(1s)
+  expect pose(tab, "bean") == (2, 1, 0) and pose(tab, "boot") == (3, 9, 0)
 }

@@ -66,6 +66,19 @@ fn faults(tab: BrowserTab) -> List<Text> {
   windows.flat_map(((width, height)) => faults_at(tab, width, height))
 }
 
+test "everything fits on the screen, with the biggest pitcher" {
+  set_time_limit(120s)
+  tab = open_tab("/?pitcher=12")
+  (width, height) = each((360, 640), (390, 800), (820, 1100), (844, 390), (1280, 720))
+  tab.resize(width, height)
+  for box in tab.bounding_boxes(css("button, #scene .clay")) {
+    expect box.x >= 0.0 and box.x + box.width <= F64(width)
+    expect box.y >= 0.0 and box.y + box.height <= F64(height)
+  }
+
+  expect not tab.bounding_box(css(".panel")).overlaps(tab.bounding_box(css("#scene .clay")))
+}
+
 test "everything fits while a stone is in the beak, which has the longest news" {
   set_time_limit(120s)
   tab = open_tab("/?pitcher=12")

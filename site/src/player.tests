@@ -89,6 +89,7 @@ pub fn choose(tab: BrowserTab, pitcher: Str) {
   tab.click(css(".choice[aria-label^=\"{pitcher},\"]"))
 }
 
+pub fn title(tab: BrowserTab) -> Text { tab.texts(css(".brief h2")).join("") }
 pub fn news(tab: BrowserTab) -> Text { tab.texts(css(".news")).join("") }
 pub fn gauge(tab: BrowserTab) -> List<Text> { tab.texts(css(".gauge dd")) }
 pub fn tally(tab: BrowserTab) -> List<Text> { tab.texts(css(".tally dt, .tally dd")) }

@@ -1,3 +1,4 @@
+// Leading a stone with a mouse or a finger.
 import test_tabs { css, open_blank_tab, open_tab, wait }
 import ./player { button_for, pick, point, pose, tap, whereabouts }
 
@@ -92,51 +93,8 @@ test "a touch that's canceled leaves the stone in the beak, and no longer pulls 
   expect pose(tab, "twig") == (4, 7, 1) and whereabouts(tab, "twig") == [0, 1, 0]
 }
 
-test "a drag from the bank that ends with Space doesn't leave the pointer pulling" {
-  tab = open_tab("/")
-  tab.hover(button_for("bean"))
-  tab.pointer_down()
-  point(tab, 2, 1)
-  tab.press("space")
-  tab.pointer_up()
-  tab.press("n")
-  point(tab, 1, 8)
-  wait(1s)
-  expect pose(tab, "bean") == (2, 1, 0) and pose(tab, "boot") == (3, 9, 0)
-}
-
-test "Space pressed twice doesn't press the button that was last clicked" {
-  tab = open_tab("/")
-  player.seat(tab, :boot)
-  player.seat(tab, :loaf)
-  tab.click("Undo")
-  player.keys(tab, "nnnn..")
-  expect whereabouts(tab, "pip") == [0, 0, 1]
-}
-
 test "a double click on the bank picks the stone up, and doesn't put it straight back" {
   tab = open_tab("/")
   tab.double_click(button_for("loaf"))
   expect whereabouts(tab, "loaf") == [0, 1, 0]
-}
-
-test "Space in the middle of a drag from the bank only lets go" {
-  tab = open_tab("/")
-  tab.hover(button_for("boot"))
-  tab.pointer_down()
-  point(tab, 3, 8)
-  tab.press("space")
-  tab.pointer_up()
-  wait(1s)
-  expect whereabouts(tab, "boot") == [0, 1, 0] and pose(tab, "boot") == (3, 8, 0)
-  expect player.news(tab) == "The boot would stick out. Turn it, or lead it further in."
-
-  tab.press("escape")
-  tab.hover(button_for("pip"))
-  tab.pointer_down()
-  point(tab, 3, 2)
-  tab.press("space")
-  tab.pointer_up()
-  expect whereabouts(tab, "pip") == [0, 0, 1] and pose(tab, "pip") == (3, 1, 0)
-  expect player.gauge(tab)[0] == "10 squares"
 }

@@ -1,3 +1,4 @@
+// How a game ends, and what its report counts and marks.
 import test_tabs { BrowserTab, css, open_tab, role, wait }
 import ./player { carry, crosses, pick, tally, whereabouts }
 
@@ -101,7 +102,7 @@ test "the last pitcher's report counts each hollow, and leads on to the potter's
   ]
   expect tab.count(css("#scene .hollow")) == 6 and player.depth(tab) == 8.0
   tab.click("Next pitcher")
-  expect tab.texts(css(".brief h2")) == ["Pitcher No. 13"]
+  expect player.title(tab) == "Pitcher No. 13"
 }
 
 const plugged =
@@ -187,13 +188,6 @@ test "a stone that fills the neck with air beneath it leaves that air to fill" {
   carry(tab, "loaf", "<.")
   reason = "The stones that are left can't get to enough of the room under the line."
   expect player.gauge(tab)[0] == "5 squares" and ending(tab) == ["Still thirsty", reason, reason]
-}
-
-test "she drinks when the water is exactly at the line" {
-  tab = open_tab("/")
-  player.win_first(tab)
-  expect player.gauge(tab)[0] == "0 squares" and player.depth(tab) == 4.0
-  expect tab.is_visible("She drinks!") and tab.is_visible(role(:img, "3 of 3 feathers"))
 }
 
 test "room that's open to the neck but out of reach is counted and marked, even after a reload" {

@@ -1,8 +1,8 @@
-// One pitcher, open in more than one tab.
+// The page, open in more than one tab.
 import json
 import random
 import test_tabs { BrowserTab, becomes_true, css, open_blank_tab, open_tab, role, wait }
-import ./player { JugStone, carry, choose, gauge, keys, news, pick, pose, whereabouts }
+import ./player { JugStone, carry, choose, gauge, keys, news, pick, pose, title, whereabouts }
 import ./rules/levels
 import ./rules/progress { Attempt, Progress }
 
@@ -65,6 +65,26 @@ test "play at another pitcher, or a look at this one, disturbs nothing" {
   expect news(first) == said
   keys(first, "u")
   expect seated(first) == ["boot"]
+}
+
+test "a game in one tab outlasts a reload, though another tab has played another pitcher" {
+  set_time_limit(120s)
+  first = open_tab("/")
+  player.seat(first, :boot)
+  second = open_tab("/?pitcher=2")
+  carry(second, "pip", ".")
+  first.reload()
+  expect whereabouts(first, "boot") == [0, 0, 1]
+}
+
+test "a win in one tab isn't lost when another tab saves" {
+  set_time_limit(120s)
+  first = open_tab("/")
+  second = open_tab("/?pitcher=2")
+  player.win_first(first)
+  carry(second, "pip", ".")
+  second.click("Pitchers")
+  expect second.is_visible("The Milk Jug, 3 of 3 feathers") and title(second) == "The Oil Flask"
 }
 
 fn kept(tab: BrowserTab) -> List<Text> {
