@@ -1,6 +1,6 @@
 // The page in ordinary play: the stones, the water, the help and the sound.
 import test_tabs { css, open_tab, role, wait }
-import ./player { carry, depth, gauge, keys, news, pick, pose, whereabouts }
+import ./player { carry, depth, gauge, keys, news, pick, pose, tally, whereabouts }
 
 with test_tabs
 
@@ -15,6 +15,17 @@ test "the page opens on the first pitcher, with the crow on its rim" {
   expect gauge(tab) == ["11 squares", "0", "3"] and depth(tab) == 1.2
   expect tab.attribute(css("#scene .mark"), "d") == "M -1 -4 h 16"
   expect tab.is_disabled("Let go")
+}
+
+test "the game in README.md is won by the keys alone" {
+  tab = open_tab("/")
+  keys(tab, "nzvvvvvvvx.")
+  expect gauge(tab)[0] == "7 squares"
+  keys(tab, "n<vvvvvvv<.")
+  expect gauge(tab)[0] == "3 squares"
+  keys(tab, "nz.")
+  expect tab.is_visible("She drinks!") and tab.is_visible(role(:img, "3 of 3 feathers"))
+  expect tally(tab)[1] == "3 of 5" and tally(tab)[4..] == ["1 hollow shut in", "3 squares"]
 }
 
 test "a stone goes from the bank to the beak to the pitcher, and is drawn in just one" {

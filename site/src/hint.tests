@@ -1,6 +1,8 @@
 // Hint and Show me, on the page.
 import test_tabs { BrowserTab, becomes_true, css, open_tab, role, wait }
-import ./player { carry, extent, gauge, jug_with_flat_twig, keys, news, pick, pose, whereabouts }
+import ./player {
+  carry, extent, gauge, jug_with_flat_twig, keys, news, pick, pose, tally, whereabouts,
+}
 import ./rules/grid { Cell }
 import ./rules/puzzle { Seat }
 import ./rules/stones { Pose }
@@ -179,6 +181,19 @@ test "from an empty pitcher, her count is the fewest possible and earns three fe
   tab = open_tab("/?pitcher={each(1..=13)}")
   fewest = gauge(tab)[2]
   expect "{follow_hints(tab)}" == fewest and tab.is_visible(role(:img, "3 of 3 feathers"))
+}
+
+test "her win at one of the wheel's pitchers leads on to the next, and is kept" {
+  set_time_limit(120s)
+  tab = open_tab("/?pitcher=13")
+  expect follow_hints(tab) == 6
+  expect tally(tab)[1] == "6 of 8" and tab.is_visible(role(:img, "3 of 3 feathers"))
+  report = tab.texts(css(".report"))
+  tab.click("Next pitcher")
+  expect player.title(tab) == "Pitcher No. 14" and tab.address() == "/?pitcher=14"
+  expect gauge(tab) == ["37 squares", "0", "8"]
+  tab.visit("/?pitcher=13")
+  expect tab.texts(css(".report")) == report and tab.is_visible(role(:img, "3 of 3 feathers"))
 }
 
 test "Show me takes over the beak, can be stopped and begun again, and saves nothing" {

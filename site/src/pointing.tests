@@ -1,6 +1,6 @@
 // Leading a stone with a mouse or a finger.
 import test_tabs { css, open_blank_tab, open_tab, wait }
-import ./player { button_for, pick, point, pose, tap, whereabouts }
+import ./player { button_for, gauge, held, pick, point, pose, tap, whereabouts }
 
 with test_tabs
 
@@ -59,6 +59,23 @@ test "a stone can be dragged straight from the bank, and stays in the beak after
   expect pose(tab, "bean") == (1, 2, 0) and whereabouts(tab, "bean") == [0, 1, 0]
   pick(tab, "bean")
   expect whereabouts(tab, "bean") == [1, 0, 0]
+}
+
+test "after a drag from the bank, U leaves the stone alone and Enter on its dent puts it back" {
+  tab = open_tab("/")
+  tab.hover(button_for("bean"))
+  tab.pointer_down()
+  point(tab, 3, 2)
+  tab.pointer_up()
+  wait(1s)
+  expect held(tab, "bean") == (3, 2, 0) and gauge(tab)[0] == "9 squares"
+  before = tab.screen()
+  tab.press("u")
+  expect tab.screen() == before and held(tab, "bean") == (3, 2, 0)
+  tab.press_in(button_for("bean"), "enter")
+  expect whereabouts(tab, "bean") == [1, 0, 0] and gauge(tab)[0] == "11 squares"
+  tab.press("enter")
+  expect held(tab, "bean") == (3, 9, 0)
 }
 
 test "a stone that's let go on its way is seated where it was sent" {

@@ -1,6 +1,6 @@
 // How a game ends, and what its report counts and marks.
 import test_tabs { BrowserTab, css, open_tab, role, wait }
-import ./player { carry, crosses, pick, tally, whereabouts }
+import ./player { carry, crosses, keys, pick, tally, whereabouts }
 
 with test_tabs
 
@@ -36,6 +36,23 @@ test "a win with a stone more earns two feathers" {
   expect tally(tab)[..4] == ["Stones used", "4 of 5", "Left above the water", "1 square"]
   expect tab.attribute(css("#above-water rect"), "y") == "-20"
     and tab.count(css("#scene .dry")) == 4
+}
+
+test "a win with every stone earns one feather, and N leaves the last stone where it's held" {
+  set_time_limit(120s)
+  tab = open_tab("/")
+  carry(tab, "pip", ">.")
+  player.seat(tab, :boot)
+  player.seat(tab, :loaf)
+  carry(tab, "bean", "<<.")
+  carry(tab, "twig", "zvvvn")
+  expect player.held(tab, "twig") == (3, 6, 3)
+  keys(tab, ".")
+  expect tab.is_visible("She drinks!") and tab.is_visible(role(:img, "1 of 3 feathers"))
+  expect tally(tab)[..4] == ["Stones used", "5 of 5", "Left above the water", "3 squares"]
+  expect tab.is_visible("Little by little does the trick. It can be done with 2 stones fewer.")
+  tab.click("Pitchers")
+  expect tab.is_visible("The Milk Jug, 1 of 3 feathers")
 }
 
 test "a stone across the neck ends the game, with the whole belly gone to waste" {

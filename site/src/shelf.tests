@@ -64,6 +64,22 @@ test "a link opens its own pitcher, and a bad one opens the first" {
   expect title(tab) == "The Milk Jug"
 }
 
+test "a pitcher is remembered once it's chosen or played, but not for following its link" {
+  set_time_limit(120s)
+  tab = open_tab("/")
+  choose(tab, "The Amphora")
+  for address in ["/", "/?pitcher=3"] {
+    tab.visit(address)
+    tab.visit("/")
+    expect title(tab) == "The Amphora"
+  }
+
+  tab.visit("/?pitcher=3")
+  carry(tab, "bean", "vvv<vvvvvv<<x.")
+  tab.visit("/")
+  expect title(tab) == "The Leaning Ewer" and gauge(tab)[..2] == ["20 squares", "1"]
+}
+
 test "a game is still there after a look at another pitcher" {
   set_time_limit(120s)
   tab = open_tab("/")

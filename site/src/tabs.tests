@@ -2,7 +2,9 @@
 import json
 import random
 import test_tabs { BrowserTab, becomes_true, css, open_blank_tab, open_tab, role, wait }
-import ./player { JugStone, carry, choose, gauge, keys, news, pick, pose, title, whereabouts }
+import ./player {
+  JugStone, carry, choose, crosses, gauge, keys, news, pick, pose, title, whereabouts,
+}
 import ./rules/levels
 import ./rules/progress { Attempt, Progress }
 
@@ -47,6 +49,39 @@ test "a tab follows another's Start over, its Undo and its win" {
     expect tab.is_visible("She drinks!") and tab.is_visible(role(:img, "3 of 3 feathers"))
     expect tab.texts(css(".tally dd"))[0] == "3 of 5"
   }
+}
+
+test "a tab shows another's loss, and can undo it for both" {
+  set_time_limit(120s)
+  (first, second) = (open_tab("/"), open_tab("/"))
+  carry(first, "pip", "vvvvvvvv<.")
+  carry(first, "bean", "vvv<vvvv.")
+  expect second.is_visible("Still thirsty") and gauge(second)[0] == "8 squares"
+  expect player.tally(second)[6..] == ["Out of reach", "7 squares"] and crosses(second).size == 7
+  second.click("Undo")
+  for tab in [first, second] {
+    expect tab.count(css(".report")) == 0 and seated(tab) == ["pip"]
+    expect gauge(tab)[0] == "10 squares" and crosses(tab) == []
+  }
+
+  expect news(first) == changed and news(second) == "The bean is back on the bank."
+}
+
+test "a drag from the bank that another tab interrupts leaves its stone on the bank" {
+  set_time_limit(120s)
+  (first, second) = (open_tab("/"), open_tab("/"))
+  second.hover(player.button_for("bean"))
+  second.pointer_down()
+  player.point(second, 3, 8)
+  expect whereabouts(second, "bean") == [0, 1, 0]
+  player.seat(first, :boot)
+  player.point(second, 3, 5)
+  second.pointer_up()
+  wait(1s)
+  expect second.count(css("#scene .held")) == 0 and whereabouts(second, "bean") == [1, 0, 0]
+  expect gauge(second)[0] == "7 squares" and news(second) == changed
+  pick(second, "bean")
+  expect player.held(second, "bean") == (3, 9, 0)
 }
 
 test "play at another pitcher, or a look at this one, disturbs nothing" {
