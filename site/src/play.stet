@@ -13,6 +13,7 @@ import ./rules/puzzle { Seat }
 import ./rules/route
 import ./rules/sitting { Sitting }
 import ./rules/stones { Stone }
+import ./slide
 import ./sound
 import ./words { News }
 
@@ -36,10 +37,6 @@ pub var pick_ups = 0
 // How far the last stone sank. It's none unless that stone has just been let go.
 pub var fall: Int? = none
 
-// The cell that a pointer is pulling the stone toward, and the slides that it has yet to make.
-var pull: Cell? = none
-var path: List<Move> = []
-
 pub live is_over = @verdict != :thirsty
 pub live can_undo = @sitting.can_undo()
 pub live held: Stone? = @game.beak?.stone
@@ -55,7 +52,6 @@ pub live out_of_reach: List<Cell>? = if @verdict == :no_way_in {
 tested claim @game.puzzle == @level.puzzle
 tested claim @progress.keeps(@level.number, @game)
 tested claim @verdict == outlook.verdict(@game)
-tested claim if @held is none { @path.is_empty() and @pull is none }
 tested claim if carry_in.running { @held is not none and @held == @hinted?.stone }
 
 // The address may name a pitcher. Otherwise it's the last one that was played.
@@ -110,13 +106,15 @@ fn go_on_to(take next: Sitting) -> Bool {
 
 // Brings everything else up to date, after the seated stones have changed.
 fn take_stock(news: News) {
-  drop_lead()
+  stop_stone()
   think.stop()
   @verdict = outlook.verdict(@game)
   @hinted = none
   @fall = none
   @news = news
 }
+
+pub fn say(news: News) { @news = news }
 
 pub fn start_over() {
   var next = copy @sitting
@@ -127,7 +125,7 @@ pub fn start_over() {
 // The stone starts above the mouth, and any that's already in the beak goes back on the bank.
 pub fn pick_up(stone: Stone) {
   if @is_over or not @game.bank.has(stone) { return }
-  drop_lead()
+  stop_stone()
   @sitting.put_back()
   if not @sitting.pick_up(stone) { return }
   @pick_ups += 1
@@ -144,7 +142,7 @@ pub fn choose(stone: Stone) {
   claim never uses take_stock
 
   if @is_over or not @game.bank.has(stone) { return }
-  catch_up()
+  slide.finish()
   if @game.beak is some(beak) and beak.pose.at.y < @game.space.rim {
     swap(beak.stone, stone)
   } else {
@@ -153,7 +151,7 @@ pub fn choose(stone: Stone) {
 }
 
 fn swap(first: Stone, second: Stone) {
-  drop_lead()
+  stop_stone()
   @news = if @sitting.swap(second) { :swapped(first, second) } else { :no_way_to_spot(second) }
   @pick_ups += 1
   sound.play(:pick)
@@ -170,16 +168,19 @@ pub fn pick_up_next() {
 
 pub fn put_back() {
   stone = @held else return
-  drop_lead()
+  stop_stone()
   @sitting.put_back()
   @news = :put_back(stone)
 }
 
+// One move of the stone in the beak, with no news or sound. It's false if something is in the way.
+pub fn nudge(how: Move) -> Bool { @sitting.move(how) }
+
 pub fn move(how: Move) {
   stone = @held else return
   take_over()
-  catch_up()
-  if @sitting.move(how) {
+  slide.finish()
+  if nudge(how) {
     @news = :picked_up(stone)
     if how is :turn(_) { sound.play(:turn) }
   } else if how is :turn(_) {
@@ -187,13 +188,13 @@ pub fn move(how: Move) {
   }
 
   // A turn in the middle of a drag may have opened the way.
-  find_path()
+  slide.find_path()
 }
 
 pub fn let_go() {
   stone = @held else return
   take_over()
-  catch_up()
+  slide.finish()
   rows = (@game.beak?.pose.at.y else 0) - (@game.landing()?.pose.at.y else 0)
   var next = copy @sitting
   if not next.let_go() { return refuse(:would_stick_out(stone)) }
@@ -264,7 +265,7 @@ action carry_in(stone: Stone, moves: List<Move>) {
   @news = :showing(stone)
   for how in moves {
     await sleep(250ms)
-    if @sitting.move(how) and how is :turn(_) { sound.play(:turn) }
+    if nudge(how) and how is :turn(_) { sound.play(:turn) }
   }
 
   @news = :shown(stone)
@@ -276,40 +277,8 @@ pub fn take_over() {
   carry_in.stop()
 }
 
-// Sends the stone as near to a cell as it can slide.
-pub fn lead(to: Cell) {
-  stone = @held else return
-  if @pull == to { return }
-  take_over()
-  @pull = to
-  @news = :picked_up(stone)
-  find_path()
-}
-
-// The stone goes on to the end of its path, but a later turn won't send it any further.
-pub fn stop_pulling() { @pull = none }
-
-fn find_path() {
-  if @game.beak is some(stone) and @pull is some(target) { @path = route.toward(stone, target) }
-}
-
-task follow_path {
-  run while not @path.is_empty()
-
-  while not @path.is_empty() {
-    await sleep(30ms)
-    if not @path.is_empty() { _ = @sitting.move(@path.remove(0)) }
-  }
-}
-
-// A quick player turns a stone, swaps it or lets it go while it's still on its way. They mean to do
-// that where they sent it.
-fn catch_up() {
-  for step in replace(edit @path, []) { _ = @sitting.move(step) }
-}
-
-fn drop_lead() {
+// Stops the stone where it is, whether the crow or a pointer was moving it.
+fn stop_stone() {
   carry_in.stop()
-  @pull = none
-  @path = []
+  slide.cancel()
 }

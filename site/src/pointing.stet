@@ -6,6 +6,7 @@ import ./picture/stage { Frame }
 import ./play
 import ./rules/grid { Cell }
 import ./rules/stones { Stone }
+import ./slide
 
 const main_button = 0
 const no_offset = Cell { x: 0, y: 0 }
@@ -41,7 +42,7 @@ fn grab_at(event: PointerEvent) -> Cell? {
 
 pub fn drag(event: PointerEvent) {
   if @pointers.move(event) is none { return }
-  if cell_under(event) is some(cell) { play.lead(cell.plus(@grab else no_offset)) }
+  if cell_under(event) is some(cell) { slide.pull_toward(cell.plus(@grab else no_offset)) }
 }
 
 pub fn press_on_bank(event: PointerEvent) {
@@ -56,7 +57,7 @@ pub fn drag_from_bank(event: PointerEvent, stone: Stone) {
   if @pointers.move(event) is none { return }
   if not @was_dragged { play.pick_up(stone) }
   @was_dragged = true
-  if cell_under(event) is some(cell) and cell.x >= 0 and cell.y >= 0 { play.lead(cell) }
+  if cell_under(event) is some(cell) and cell.x >= 0 and cell.y >= 0 { slide.pull_toward(cell) }
 }
 
 // A tap on the stone turns it, and a tap anywhere else leads it there.
@@ -65,14 +66,14 @@ pub fn lift(event: PointerEvent) {
     if @grab is not none {
       play.move(:turn(:right))
     } else if cell_under(event) is some(cell) {
-      play.lead(cell)
+      slide.pull_toward(cell)
     }
   }
 
-  play.stop_pulling()
+  slide.stop_pulling()
 }
 
 pub fn cancel(event: PointerEvent) {
   @pointers.cancel(event)
-  play.stop_pulling()
+  slide.stop_pulling()
 }
