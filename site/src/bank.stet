@@ -1,4 +1,5 @@
 // The stones that lie on the bank. One that has been taken leaves its dent in the sand.
+import ./hint
 import ./picture/outline
 import ./picture/pebble { Pebble }
 import ./play
@@ -34,7 +35,7 @@ view Place(stone: Stone) {
   <button
     id="bank-{stone.name}"
     class="plain"
-    class.hinted={play.hinted?.stone == stone}
+    class.hinted={hint.glowing?.stone == stone}
     aria-label="The {stone.name}, {stone.bulk().with_noun("square", "squares")}"
     aria-pressed={@is_held}
     disabled={play.is_over or not (@is_here or @is_held)}

@@ -1,6 +1,7 @@
 // The buttons and the keys.
 import icons { Icon }
 import widgets/shortcuts { Command }
+import ./hint
 import ./play
 import ./rules/carry { Move }
 
@@ -66,7 +67,7 @@ fn pick_up_next() {
 }
 
 fn give_hint() {
-  play.give_hint()
+  hint.ask()
   focus_on_held()
 }
 
@@ -96,9 +97,9 @@ pub view GameButtons() {
     <button class="ghost small" disabled={not play.can_undo} on.click={play.undo()}>
       <Icon name={icons.undo_2}/>"Undo"
     </button>
-    <button class="ghost small" on.click={play.give_hint()}>
+    <button class="ghost small" on.click={hint.ask()}>
       <Icon name={icons.lightbulb}/>
-      if play.hinted is none { "Hint" } else { "Show me" }
+      if hint.glowing is none { "Hint" } else { "Show me" }
     </button>
     <button class="ghost small" disabled={play.game.seated.is_empty()} on.click={play.start_over()}>
       <Icon name={icons.refresh_cw}/>"Start over"

@@ -1,15 +1,13 @@
 // The game on the screen, and all that the player can do to it.
 import router
 import storage
-import worker
-import ./rules/advice { Advice }
+import ./hint
 import ./rules/carry { Move }
 import ./rules/game { Game }
 import ./rules/grid { Cell }
 import ./rules/levels { Level }
 import ./rules/outlook { Verdict }
 import ./rules/progress { Outdated, Progress }
-import ./rules/puzzle { Seat }
 import ./rules/route
 import ./rules/sitting { Sitting }
 import ./rules/stones { Stone }
@@ -27,9 +25,6 @@ pub var news = News.fresh_start
 
 // This takes a search, so it's only worked out when the seated stones change.
 pub var verdict = Verdict.thirsty
-
-// The seat that a hint has pointed out.
-pub var hinted: Seat? = none
 
 // This tells one pick-up from the next, even of the same stone.
 pub var pick_ups = 0
@@ -52,7 +47,6 @@ pub live out_of_reach: List<Cell>? = if @verdict == :no_way_in {
 tested claim @game.puzzle == @level.puzzle
 tested claim @progress.keeps(@level.number, @game)
 tested claim @verdict == outlook.verdict(@game)
-tested claim if carry_in.running { @held is not none and @held == @hinted?.stone }
 
 // The address may name a pitcher. Otherwise it's the last one that was played.
 task resume {
@@ -107,9 +101,8 @@ fn go_on_to(take next: Sitting) -> Bool {
 // Brings everything else up to date, after the seated stones have changed.
 fn take_stock(news: News) {
   stop_stone()
-  think.stop()
+  hint.forget()
   @verdict = outlook.verdict(@game)
-  @hinted = none
   @fall = none
   @news = news
 }
@@ -140,6 +133,7 @@ pub fn choose(stone: Stone) {
   claim never uses Game.let_go
   claim never uses Storage.set
   claim never uses take_stock
+  claim never uses hint.forget
 
   if @is_over or not @game.bank.has(stone) { return }
   slide.finish()
@@ -178,7 +172,7 @@ pub fn nudge(how: Move) -> Bool { @sitting.move(how) }
 
 pub fn move(how: Move) {
   stone = @held else return
-  take_over()
+  hint.stop_showing()
   slide.finish()
   if nudge(how) {
     @news = :picked_up(stone)
@@ -193,7 +187,7 @@ pub fn move(how: Move) {
 
 pub fn let_go() {
   stone = @held else return
-  take_over()
+  hint.stop_showing()
   slide.finish()
   rows = (@game.beak?.pose.at.y else 0) - (@game.landing()?.pose.at.y else 0)
   var next = copy @sitting
@@ -223,62 +217,8 @@ pub fn undo() {
   take_stock(if last is some(stone) { :put_back(stone) } else { words.news_of_seating(@game) })
 }
 
-// While a place glows, she shows the way to it.
-pub fn give_hint() {
-  if @is_over { return }
-  if @hinted is some(seat) { return show_me(seat) }
-  if advice.rest_of_plan(@game) is some(seats) { advise(:win(seats)) } else { think() }
-}
-
-// `take_stock` stops this, so an answer is always about the stones that are seated.
-action think() {
-  skip if running
-
-  @news = :thinking
-  (number, seats) = (@level.number, @game.seats())
-  if await worker.run(() => advice.advice_at(number, seats)) is some(given) {
-    advise(given)
-  } else {
-    @news = :cannot_think
-  }
-}
-
-fn advise(given: Advice) {
-  @news = :advised(given)
-  if given is :win(seats) { @hinted = seats[0] }
-}
-
-fn show_me(seat: Seat) {
-  // She never seats a stone, or changes the game that's kept.
-  claim never uses Game.let_go
-  claim never uses Storage.set
-
-  put_back()
-  pick_up(seat.stone)
-  stone = @game.beak else panic("a hinted stone is on the bank")
-  carry_in(seat.stone, route.way_to(stone, seat) else panic("a hinted place can be reached"))
-}
-
-action carry_in(stone: Stone, moves: List<Move>) {
-  restart if running
-
-  @news = :showing(stone)
-  for how in moves {
-    await sleep(250ms)
-    if nudge(how) and how is :turn(_) { sound.play(:turn) }
-  }
-
-  @news = :shown(stone)
-}
-
-// If she's showing the way, she stops where she is and leaves the stone to the player.
-pub fn take_over() {
-  if carry_in.running and @held is some(stone) { @news = :picked_up(stone) }
-  carry_in.stop()
-}
-
 // Stops the stone where it is, whether the crow or a pointer was moving it.
 fn stop_stone() {
-  carry_in.stop()
+  hint.stop_showing()
   slide.cancel()
 }

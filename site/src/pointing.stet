@@ -1,6 +1,7 @@
 // Leading the stone in the beak with a mouse or a finger.
 import page
 import extra/gestures
+import ./hint
 import ./picture/outline
 import ./picture/stage { Frame }
 import ./play
@@ -31,7 +32,7 @@ pub fn press(event: PointerEvent) {
   if event.button != main_button { return }
   @pointers.press(event)
   @grab = grab_at(event)
-  if @grab is not none { play.take_over() }
+  if @grab is not none { hint.stop_showing() }
 }
 
 fn grab_at(event: PointerEvent) -> Cell? {

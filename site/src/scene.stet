@@ -1,4 +1,5 @@
 // The picture of the game that's being played.
+import ./hint
 import ./picture/bubbles { Bubbles }
 import ./picture/crow { Crow }
 import ./picture/outline
@@ -35,7 +36,7 @@ pub view Scene(game: Game, label: Str) {
     <Pitcher game={game} id={0} fall={play.fall else 0}>
       if play.fall is not none { <Bubbles key={game.seated.size} game={game}/> }
       <Waste game={game} is_finished={play.is_over} out_of_reach={play.out_of_reach else []}/>
-      if play.hinted is some(seat) {
+      if hint.glowing is some(seat) {
         <path class="hint" d={outline.rounded(seat.cells(), depth: 0.06)}/>
       }
       if game.landing() is some(landing) {

@@ -1,4 +1,5 @@
 // The stone's slide to where a pointer has sent it, a square at a time.
+import ./hint
 import ./play
 import ./rules/carry { Move }
 import ./rules/grid { Cell }
@@ -14,7 +15,7 @@ tested claim if play.held is none { @path.is_empty() and @pull is none }
 pub fn pull_toward(cell: Cell) {
   stone = play.held else return
   if @pull == cell { return }
-  play.take_over()
+  hint.stop_showing()
   @pull = cell
   play.say(:picked_up(stone))
   find_path()
