@@ -1,22 +1,17 @@
-// The game on the screen, and all that the player can do to it.
+// The game on the screen, and what the player does with its stones.
 import router
-import storage
 import ./hint
 import ./rules/carry { Move }
 import ./rules/game { Game }
 import ./rules/grid { Cell }
 import ./rules/levels { Level }
 import ./rules/outlook { Verdict }
-import ./rules/progress { Outdated, Progress }
-import ./rules/route
 import ./rules/sitting { Sitting }
 import ./rules/stones { Stone }
+import ./saving
 import ./slide
 import ./sound
 import ./words { News }
-
-live saved = storage.slot("progress", Progress {}, on.outside_change: follow_other_tab())
-pub live progress = @saved.value
 
 pub var level: Level = levels.all[0]
 var sitting = Sitting(Game(levels.all[0].puzzle))
@@ -45,74 +40,61 @@ pub live out_of_reach: List<Cell>? = if @verdict == :no_way_in {
 
 // Whatever replaces or changes the game has to bring these along.
 tested claim @game.puzzle == @level.puzzle
-tested claim @progress.keeps(@level.number, @game)
 tested claim @verdict == outlook.verdict(@game)
 
 // The address may name a pitcher. Otherwise it's the last one that was played.
 task resume {
-  take_up(router.query("pitcher")?.to_int() else @progress.latest.pitcher)
+  found = levels.numbered(router.query("pitcher")?.to_int() else saving.progress.latest.pitcher)
+  switch_to(found, saving.progress.game_at(found.number, found.puzzle))
 }
 
 pub fn open(number: Int) {
-  @saved.read_again()
-  take_up(number)
-
-  // This makes it the last pitcher that was played.
-  _ = go_on_to(copy @sitting)
+  chosen = levels.numbered(number)
+  switch_to(chosen, saving.reopen(chosen))
 }
 
-// A pitcher is always found as it was left.
-fn take_up(number: Int) {
-  @level = levels.numbered(number)
+fn switch_to(take pitcher: Level, kept: Game) {
+  @level = pitcher
   router.replace("?pitcher={@level.number}")
-  @sitting = Sitting(kept_game())
-  take_stock(words.news_of_seating(@game))
+  replace_sitting(Sitting(kept), words.news_of_seating(kept))
 }
 
-fn kept_game() -> Game {
-  route.replayed(@level.puzzle, @progress.seats_at(@level.number))
-}
-
-fn follow_other_tab() {
-  claim never uses Storage.set
-
-  if @progress.keeps(@level.number, @game) { return }
-  @sitting = Sitting(kept_game())
-  take_stock(:changed_elsewhere)
-}
-
-// A browser tells nothing to a tab that it has frozen, so this looks whenever the tab comes back.
-task watch_for_return {
-  loop {
-    await Window.wait_for(["visibilitychange"])
-    @saved.read_again()
-  }
-}
-
-// Saves a step, and only then takes it. If another tab has changed the game, the slot finds that as
-// it saves and calls `follow_other_tab`, and this drops the step and returns false.
-fn go_on_to(take next: Sitting) -> Bool {
-  (number, shown) = (@level.number, copy @game)
-  @saved.change(it => it.advance(number, shown, next.game)) catch Outdated(_) { return false }
-  @sitting = next
-  true
-}
-
-// Brings everything else up to date, after the seated stones have changed.
-fn take_stock(news: News) {
+// The only way that other seats get onto the screen. It ends all that was about the old ones.
+pub fn replace_sitting(take next: Sitting, news: News) {
   stop_stone()
   hint.forget()
+  @sitting = next
   @verdict = outlook.verdict(@game)
   @fall = none
   @news = news
 }
 
-pub fn say(news: News) { @news = news }
+// Makes a change to a copy of the sitting, which is only shown once it's saved. If another tab has
+// changed the game meanwhile, this drops the change and returns false.
+fn change_seats(change: fn(edit Sitting) -> News) -> Bool {
+  var next = copy @sitting
+  outcome = change(edit next)
+  if not saving.save(@level.number, @game, next.game) { return false }
+  replace_sitting(next, outcome)
+  true
+}
+
+// A seated stone never moves, so this winds the whole game back to before it was picked up. Just
+// after Start over, it brings back the game that was wiped.
+pub fn undo() {
+  if not @can_undo { return }
+  last = @game.seated.last()?.stone
+  _ = change_seats(next => {
+    next.undo()
+    if last is some(stone) { :put_back(stone) } else { words.news_of_seating(next.game) }
+  })
+}
 
 pub fn start_over() {
-  var next = copy @sitting
-  next.start_over()
-  if go_on_to(next) { take_stock(:started_over) }
+  _ = change_seats(next => {
+    next.start_over()
+    :started_over
+  })
 }
 
 // The stone starts above the mouth, and any that's already in the beak goes back on the bank.
@@ -132,7 +114,7 @@ pub fn choose(stone: Stone) {
   // That never seats a stone, changes the game that's kept, or touches the verdict or the hint.
   claim never uses Game.let_go
   claim never uses Storage.set
-  claim never uses take_stock
+  claim never uses replace_sitting
   claim never uses hint.forget
 
   if @is_over or not @game.bank.has(stone) { return }
@@ -167,9 +149,6 @@ pub fn put_back() {
   @news = :put_back(stone)
 }
 
-// One move of the stone in the beak, with no news or sound. It's false if something is in the way.
-pub fn nudge(how: Move) -> Bool { @sitting.move(how) }
-
 pub fn move(how: Move) {
   stone = @held else return
   hint.stop_showing()
@@ -186,17 +165,18 @@ pub fn move(how: Move) {
 }
 
 pub fn let_go() {
-  stone = @held else return
   hint.stop_showing()
   slide.finish()
-  rows = (@game.beak?.pose.at.y else 0) - (@game.landing()?.pose.at.y else 0)
-  var next = copy @sitting
-  if not next.let_go() { return refuse(:would_stick_out(stone)) }
-  if not go_on_to(next) { return }
+  beak = @game.beak else return
+  landing = @game.landing() else return refuse(:would_stick_out(beak.stone))
+  rows = beak.pose.at.y - landing.pose.at.y
+  is_seated = change_seats(next => {
+    _ = next.let_go()
+    words.news_of_seating(next.game)
+  })
 
-  take_stock(words.news_of_seating(@game))
+  if not is_seated { return }
   @fall = rows
-
   sound.play(if @news is :left_dry(_) { :knock } else { :plop })
   if @verdict == :drinking { sound.play(:drink) }
 }
@@ -206,19 +186,13 @@ fn refuse(why: News) {
   sound.play(:refusal)
 }
 
-// A seated stone never moves, so this winds the whole game back to before it was picked up. Just
-// after Start over, it brings back the game that was wiped.
-pub fn undo() {
-  if not @can_undo { return }
-  last = @game.seated.last()?.stone
-  var next = copy @sitting
-  next.undo()
-  if not go_on_to(next) { return }
-  take_stock(if last is some(stone) { :put_back(stone) } else { words.news_of_seating(@game) })
-}
-
 // Stops the stone where it is, whether the crow or a pointer was moving it.
 fn stop_stone() {
   hint.stop_showing()
   slide.cancel()
 }
+
+// Moves the stone in the beak with no news or sound, and returns false if something is in the way.
+pub fn nudge(how: Move) -> Bool { @sitting.move(how) }
+
+pub fn say(news: News) { @news = news }

@@ -7,6 +7,7 @@ import ./report { Feathers }
 import ./rules/game { Game }
 import ./rules/levels { Level }
 import ./rules/outlook
+import ./saving
 
 pub view Shelf(on.close) {
   fn choose(number: Int) {
@@ -34,7 +35,7 @@ pub view Shelf(on.close) {
 }
 
 view Choice(level: Level, on.choose) {
-  live best = play.progress.best(level.number)
+  live best = saving.progress.best(level.number)
   live feathers = if @best is some(game) {
     outlook.feathers(game.seated.size, level.puzzle.plan.size)
   } else {

@@ -3,7 +3,7 @@
 import json { Json }
 import ./game { Game }
 import ./levels
-import ./puzzle { Seat }
+import ./puzzle { Puzzle, Seat }
 import ./route
 
 // `pitcher` counts from 1, as it does on the page.
@@ -24,6 +24,11 @@ pub fn Progress.seats_at(self, pitcher: Int) -> List<Seat> {
   if pitcher == @latest.pitcher { @latest.seats } else { @set_aside.get(pitcher) else [] }
 }
 
+// The game that's kept at a pitcher, played again from those seats.
+pub fn Progress.game_at(self, pitcher: Int, puzzle: Puzzle) -> Game {
+  route.replayed(puzzle, @seats_at(pitcher))
+}
+
 // Whether this is the game that's kept at a pitcher. A stone that's carried in again may be turned
 // another way to cover the same cells, and that's still the same seat.
 pub fn Progress.keeps(self, pitcher: Int, game: Game) -> Bool {
@@ -33,7 +38,7 @@ pub fn Progress.keeps(self, pitcher: Int, game: Game) -> Bool {
       or (resumed.size == game.seated.size and route.follows(game, resumed)))
 
   if @seats_at(pitcher) == game.seats() { return true }
-  kept = route.replayed(game.puzzle, @seats_at(pitcher)).seats()
+  kept = @game_at(pitcher, game.puzzle).seats()
   if kept.size != game.seated.size { return false }
   for i, seated in game.seated {
     if seated.stone != kept[i].stone or not kept[i].covers_just(seated.cells()) { return false }
@@ -65,34 +70,34 @@ pub fn Progress.advance(edit self, pitcher: Int, from: Game, to: Game) {
   // A game only ever replaces the one that it came from.
   claim fails == not (old self).keeps(pitcher, from)
   claim if fails { identical(self, old self) } else { @seats_at(pitcher) == to.seats() }
-
-  // It leaves every other pitcher's game and win alone.
-  claim every other: Int {
-    if other != pitcher { @seats_at(other) == old @seats_at(other) }
-  }
-
-  claim every win in old @wins {
-    if win.pitcher != pitcher { @wins.has(win) }
-  }
+  claim @is_same_elsewhere(old self, pitcher)
 
   if not @keeps(pitcher, from) { fail Outdated {} }
   @record(pitcher, to)
 }
 
+// Makes a pitcher the last one that was played, and returns the game that's kept there.
+pub fn Progress.reopen(edit self, pitcher: Int, puzzle: Puzzle) -> Game {
+  claim identical(result, route.replayed(puzzle, old @seats_at(pitcher)))
+  claim @latest.pitcher == pitcher and @seats_at(pitcher) == result.seats()
+  claim @is_same_elsewhere(old self, pitcher)
+
+  game = @game_at(pitcher, puzzle)
+  @record(pitcher, game)
+  game
+}
+
+// Whether every other pitcher has the game that it had before, and has lost no win.
+spec fn Progress.is_same_elsewhere(self, before: Progress, pitcher: Int) -> Bool {
+  (every other: Int {
+    other == pitcher or @seats_at(other) == before.seats_at(other)
+  }) and every win in before.wins { win.pitcher == pitcher or @wins.has(win) }
+}
+
 fn Progress.record(edit self, pitcher: Int, game: Game) {
   claim @latest.pitcher == pitcher and @latest.seats == game.seats()
 
-  // The game is kept, and so is the one at every other pitcher.
-  claim @seats_at(pitcher) == game.seats()
-  claim every other: Int {
-    if other != pitcher { @seats_at(other) == old @seats_at(other) }
-  }
-
-  // Playing one pitcher never costs a win at another, and only a win replaces a win.
-  claim every win in old @wins {
-    if win.pitcher != pitcher { @wins.has(win) }
-  }
-
+  // Only a win replaces a win.
   claim if not game.is_won() { @wins == old @wins }
 
   @set_aside[@latest.pitcher] = @latest.seats

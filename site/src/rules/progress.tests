@@ -41,6 +41,16 @@ test "each pitcher's game is read back, starting from a save that has none set a
   expect progress.set_aside.size == 2
 }
 
+test "a pitcher that's opened again is the last one played, and each game is as it was left" {
+  plan = levels.all[0].puzzle.plan
+  flask = levels.all[1].puzzle
+  var progress = Progress { latest: Attempt { seats: plan[..2] } }
+  expect progress.reopen(2, flask).seated.is_empty() and progress.latest.pitcher == 2
+  game = progress.reopen(1, levels.all[0].puzzle)
+  expect game.seated.map(it => it.stone) == [:boot, :loaf]
+  expect progress.latest == Attempt { pitcher: 1, seats: game.seats() }
+}
+
 test "any saved wins can be read" (progress: Progress) {
   for win in progress.wins { _ = progress.best(win.pitcher) }
 }
