@@ -2,7 +2,7 @@
 import ./game { Game }
 import ./levels
 import ./puzzle { Seat }
-import ./route
+import ./replay
 import ./search { Finding }
 
 // A win has the seats that are still to be made, in order.
@@ -10,7 +10,7 @@ pub type Advice = win(List<Seat>) | no_win(undo: Int) | gave_up(undo: Int)
 
 // The page runs this as Wasm. A Game can't be passed to that, so it's played again from its seats.
 export fn advice_at(pitcher: Int, seats: [Seat]) -> Advice {
-  advice(route.replayed(levels.numbered(pitcher).puzzle, seats))
+  advice(replay.until_blocked(levels.numbered(pitcher).puzzle, seats))
 }
 
 // A stone in the beak counts as on the bank.
@@ -76,4 +76,4 @@ pub fn rest_of_plan(game: Game) -> List<Seat>? {
   if made.size + rest.size == game.puzzle.plan.size and is_win(game, rest) { rest } else { none }
 }
 
-fn is_win(game: Game, seats: [Seat]) -> Bool { route.all_seated(game, seats)?.is_won() == true }
+fn is_win(game: Game, seats: [Seat]) -> Bool { replay.all_or_none(game, seats)?.is_won() == true }

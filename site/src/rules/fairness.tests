@@ -2,7 +2,7 @@
 import ./game { Game }
 import ./grid { Cell }
 import ./puzzle { Puzzle }
-import ./route
+import ./replay
 
 pub fn expect_fair(puzzle: Puzzle) {
   expect_plan_wins(puzzle)
@@ -17,7 +17,7 @@ pub fn expect_fair(puzzle: Puzzle) {
 }
 
 fn expect_plan_wins(puzzle: Puzzle) {
-  expect route.all_seated(Game(puzzle), puzzle.plan)?.is_won() == true
+  expect replay.all_or_none(Game(puzzle), puzzle.plan)?.is_won() == true
 }
 
 // With one stone fewer than the plan has, even the largest stones haven't enough bulk.

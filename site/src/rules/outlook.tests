@@ -1,6 +1,7 @@
 import ./puzzle { Seat }
 import ./levels
 import ./stones { Pose, Stone }
+import ./replay
 import ./route
 
 // From the floor up, the rows hold 3, 3, 2, 2, 2, 2 and 2 cells. The mark is 3 rows up.
@@ -16,7 +17,7 @@ const jar = """
 
 fn after(spares: Str, seats: [Seat]) -> Game {
   start = Game(puzzle.drawn(jar, "o", spares) else panic("the jar is misdrawn"))
-  route.all_seated(start, seats) else panic("a seat can't be reached")
+  replay.all_or_none(start, seats) else panic("a seat can't be reached")
 }
 
 fn seat(stone: Stone, x: Int, y: Int, turns: Int = 0) -> Seat {
@@ -72,9 +73,9 @@ test "a cell is out of reach if it's open to the neck, but no stone that's left 
 }
 
 test "a cell that a stone can still be seated in isn't out of reach, though the game is lost" {
-  game = route.replayed(levels.numbered(11).puzzle, [seat(:stair, 2, 3, turns: 1)])
+  game = replay.until_blocked(levels.numbered(11).puzzle, [seat(:stair, 2, 3, turns: 1)])
   expect verdict(game) == :no_way_in and not out_of_reach(game).has(Cell { x: 1, y: 3 })
-  expect route.seated(game, seat(:bean, 1, 3, turns: 1)) is not none
+  expect replay.one_seat(game, seat(:bean, 1, 3, turns: 1)) is not none
 }
 
 // The game after each choice of a stone, and of one of the eight lowest poses that it can get to.
@@ -84,7 +85,8 @@ fn played(number: Int, choices: [(u8, u8)]) -> List<Game> {
     if game.bank.is_empty() or game.is_won() { break }
     stone = game.bank[Int(which) % game.bank.size]
     lowest_first = route.poses(game.space, stone).sorted_by(pose => pose.at.y)
-    game = route.seated(game, Seat { stone, pose: lowest_first[Int(where_to) % 8] }) else continue
+    game =
+      replay.one_seat(game, Seat { stone, pose: lowest_first[Int(where_to) % 8] }) else continue
     games.push(game)
   }
 
@@ -117,7 +119,7 @@ test "a game that follows the plan is never called hopeless" {
   var game = Game(puzzle)
   for planned in puzzle.plan {
     expect verdict(game) == :thirsty
-    game = route.seated(game, planned) else panic("the plan can't be followed")
+    game = replay.one_seat(game, planned) else panic("the plan can't be followed")
   }
 
   expect verdict(game) == :drinking
@@ -138,7 +140,7 @@ test "a game isn't called hopeless when one more stone would let the next turn i
   var game = Game(levels.numbered(number).puzzle)
   for (stone, x, y, turns) in seats {
     expect verdict(game) == :thirsty
-    game = route.seated(game, seat(stone, x, y, turns: turns)) else panic("it can't be seated")
+    game = replay.one_seat(game, seat(stone, x, y, turns: turns)) else panic("it can't be seated")
   }
 
   expect game.is_won()

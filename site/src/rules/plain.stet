@@ -5,6 +5,7 @@ import ./carry
 import ./game { Game }
 import ./outlook
 import ./puzzle { Puzzle, Seat }
+import ./replay
 import ./route
 
 // Every place where a stone on the bank could be let go and stay.
@@ -19,7 +20,7 @@ pub fn seats(game: Game) -> List<Seat> {
 }
 
 pub fn after(game: Game, made: [Seat]) -> Game {
-  route.all_seated(game, made) else panic("a seat can't be reached")
+  replay.all_or_none(game, made) else panic("a seat can't be reached")
 }
 
 // The game after each stone that a player seats, for as long as it's in play. Each seat is the

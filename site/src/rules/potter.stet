@@ -5,6 +5,7 @@ import ./carry
 import ./grid { Span }
 import ./outlook
 import ./puzzle { Puzzle, Seat }
+import ./replay
 import ./route
 import ./space { Space }
 import ./stones { Stone }
@@ -39,13 +40,13 @@ pub fn throw(seed: Int, tries: Int = patience) -> Puzzle? {
 
 // Whether the crow drinks when the whole plan is played by the rules.
 pub spec fn plan_wins(puzzle: Puzzle) -> Bool {
-  game = route.replayed(puzzle, puzzle.plan)
+  game = replay.until_blocked(puzzle, puzzle.plan)
   game.is_won() and game.seated.size == puzzle.plan.size
 }
 
 // The packing only proposes a puzzle. It has to be won in a real game before anyone is offered it.
 fn passes_trial(puzzle: Puzzle) -> Bool {
-  trial = route.replayed(puzzle, puzzle.plan)
+  trial = replay.until_blocked(puzzle, puzzle.plan)
   trial.seated.size == puzzle.plan.size and trial.is_won()
 }
 

@@ -4,7 +4,7 @@ import json { Json }
 import ./game { Game }
 import ./levels
 import ./puzzle { Puzzle, Seat }
-import ./route
+import ./replay
 
 // `pitcher` counts from 1, as it does on the page.
 pub data Attempt { pitcher: Int = 1, seats: List<Seat> = [] }
@@ -26,16 +26,16 @@ pub fn Progress.seats_at(self, pitcher: Int) -> List<Seat> {
 
 // The game that's kept at a pitcher, played again from those seats.
 pub fn Progress.game_at(self, pitcher: Int, puzzle: Puzzle) -> Game {
-  route.replayed(puzzle, @seats_at(pitcher))
+  replay.until_blocked(puzzle, @seats_at(pitcher))
 }
 
 // Whether this is the game that's kept at a pitcher. A stone that's carried in again may be turned
 // another way to cover the same cells, and that's still the same seat.
 pub fn Progress.keeps(self, pitcher: Int, game: Game) -> Bool {
-  spec resumed = route.replayed(game.puzzle, @seats_at(pitcher)).seats()
+  spec resumed = replay.until_blocked(game.puzzle, @seats_at(pitcher)).seats()
   claim result
     == (@seats_at(pitcher) == game.seats()
-      or (resumed.size == game.seated.size and route.follows(game, resumed)))
+      or (resumed.size == game.seated.size and replay.follows(game, resumed)))
 
   if @seats_at(pitcher) == game.seats() { return true }
   kept = @game_at(pitcher, game.puzzle).seats()
@@ -53,12 +53,12 @@ pub fn Progress.best(self, pitcher: Int) -> Game? {
 
   // Its stones are where a saved win at that pitcher had them.
   claim if result is some(game) {
-    any win in @wins { win.pitcher == pitcher and route.follows(game, win.seats) }
+    any win in @wins { win.pitcher == pitcher and replay.follows(game, win.seats) }
   }
 
   win = try @wins.first_where(attempt => attempt.pitcher == pitcher)
   level = try levels.on_shelf(pitcher)
-  game = route.replayed(level.puzzle, win.seats)
+  game = replay.until_blocked(level.puzzle, win.seats)
   if game.seated.size == win.seats.size and game.is_won() { game } else { none }
 }
 
@@ -78,7 +78,7 @@ pub fn Progress.advance(edit self, pitcher: Int, from: Game, to: Game) {
 
 // Makes a pitcher the last one that was played, and returns the game that's kept there.
 pub fn Progress.reopen(edit self, pitcher: Int, puzzle: Puzzle) -> Game {
-  claim identical(result, route.replayed(puzzle, old @seats_at(pitcher)))
+  claim identical(result, replay.until_blocked(puzzle, old @seats_at(pitcher)))
   claim @latest.pitcher == pitcher and @seats_at(pitcher) == result.seats()
   claim @is_same_elsewhere(old self, pitcher)
 

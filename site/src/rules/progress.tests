@@ -3,7 +3,7 @@ import ./grid { Cell }
 import ./stones { Pose }
 
 fn jug_with(seats: [Seat]) -> Game {
-  route.all_seated(Game(levels.all[0].puzzle), seats) else panic("a seat can't be reached")
+  replay.all_or_none(Game(levels.all[0].puzzle), seats) else panic("a seat can't be reached")
 }
 
 fn long_win() -> Game {
@@ -33,7 +33,7 @@ test "each pitcher's game is read back, starting from a save that has none set a
   boot = `{"stone":"boot","pose":{"at":{"x":3,"y":0},"turns":0}}`
   var progress = json.decode<Progress>(`{"latest":{"pitcher":1,"seats":[` + boot + `]},"wins":[]}`)
   flask = levels.all[1].puzzle
-  progress.record(2, route.replayed(flask, flask.plan[..2]))
+  progress.record(2, replay.until_blocked(flask, flask.plan[..2]))
   progress.record(3, Game(levels.all[2].puzzle))
   progress.record(4, Game(levels.all[3].puzzle))
   progress = json.decode<Progress>(json.encode(progress))
@@ -82,6 +82,6 @@ test "a game is only kept in place of the one that it came from" {
 test "whatever is saved, the game that it opens is the one that's kept" (seats: List<Seat>) {
   expect Progress { latest: Attempt { seats } }.keeps(
     1,
-    route.replayed(levels.all[0].puzzle, seats),
+    replay.until_blocked(levels.all[0].puzzle, seats),
   )
 }
