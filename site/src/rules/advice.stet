@@ -67,12 +67,7 @@ pub fn rest_of_plan(game: Game) -> List<Seat>? {
   }
 
   made = game.seats()
-  rest = game.puzzle.plan.filter(
-    planned => not made.any(
-      seat => seat.stone == planned.stone and seat.covers_just(planned.cells())
-    )
-  )
-
+  rest = game.puzzle.plan.filter(planned => not made.any(seat => seat.is_same_as(planned)))
   if made.size + rest.size == game.puzzle.plan.size and is_win(game, rest) { rest } else { none }
 }
 

@@ -37,11 +37,15 @@ pub fn Progress.keeps(self, pitcher: Int, game: Game) -> Bool {
     == (@seats_at(pitcher) == game.seats()
       or (resumed.size == game.seated.size and replay.follows(game, resumed)))
 
-  if @seats_at(pitcher) == game.seats() { return true }
+  // A tab that saved last finds its own poses. That's the usual case, and it's spared the replay,
+  // which takes a search for each stone.
+  seats = game.seats()
+  if @seats_at(pitcher) == seats { return true }
+
   kept = @game_at(pitcher, game.puzzle).seats()
-  if kept.size != game.seated.size { return false }
-  for i, seated in game.seated {
-    if seated.stone != kept[i].stone or not kept[i].covers_just(seated.cells()) { return false }
+  if kept.size != seats.size { return false }
+  for i, seat in seats {
+    if not kept[i].is_same_as(seat) { return false }
   }
 
   true

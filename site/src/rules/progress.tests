@@ -11,21 +11,26 @@ fn long_win() -> Game {
   jug_with([Seat { stone: :pip, pose: Pose { at: Cell { x: 4, y: 5 } } }] + plan)
 }
 
+// Saves a game as a tab does that's showing the one that's kept.
+fn Progress.play_on(edit self, pitcher: Int, to: Game) {
+  @advance(pitcher, @game_at(pitcher, to.puzzle), to)
+}
+
 test "the win with the fewest stones is kept" {
   var progress = Progress {}
-  progress.record(1, jug_with(levels.all[0].puzzle.plan[..2]))
+  progress.play_on(1, jug_with(levels.all[0].puzzle.plan[..2]))
   expect progress.best(1) is none and progress.latest.seats.size == 2
-  progress.record(1, long_win())
+  progress.play_on(1, long_win())
   expect progress.best(1)?.seated.size == 4
-  progress.record(1, jug_with(levels.all[0].puzzle.plan))
-  progress.record(1, long_win())
+  progress.play_on(1, jug_with(levels.all[0].puzzle.plan))
+  progress.play_on(1, long_win())
   expect progress.best(1)?.seated.size == 3 and progress.best(2) is none
 }
 
 test "a saved win that doesn't hold up is ignored, and gives way to a real one" {
   var progress = Progress { wins: [Attempt { pitcher: 1, seats: levels.all[0].puzzle.plan[..1] }] }
   expect progress.best(1) is none
-  progress.record(1, long_win())
+  progress.play_on(1, long_win())
   expect progress.best(1)?.seated.size == 4
 }
 
@@ -33,9 +38,9 @@ test "each pitcher's game is read back, starting from a save that has none set a
   boot = `{"stone":"boot","pose":{"at":{"x":3,"y":0},"turns":0}}`
   var progress = json.decode<Progress>(`{"latest":{"pitcher":1,"seats":[` + boot + `]},"wins":[]}`)
   flask = levels.all[1].puzzle
-  progress.record(2, replay.until_blocked(flask, flask.plan[..2]))
-  progress.record(3, Game(levels.all[2].puzzle))
-  progress.record(4, Game(levels.all[3].puzzle))
+  progress.play_on(2, replay.until_blocked(flask, flask.plan[..2]))
+  progress.play_on(3, Game(levels.all[2].puzzle))
+  progress.play_on(4, Game(levels.all[3].puzzle))
   progress = json.decode<Progress>(json.encode(progress))
   expect [1, 2, 3, 4].map(number => progress.seats_at(number).size) == [1, 2, 0, 0]
   expect progress.set_aside.size == 2

@@ -88,7 +88,12 @@ fn seat_covering(stone: Stone, cells: [Cell]) -> Seat? {
 
 pub fn Seat.cells(self) -> List<Cell> { @stone.cells(@pose) }
 
-// Several poses can cover the same cells, so seats are compared by this.
+// Several poses can cover the same cells, so a seat is known by its cells and not by its pose.
 pub fn Seat.covers_just(self, cells: [Cell]) -> Bool {
   cells.size == @stone.bulk() and @cells().all(cell => cells.has(cell))
+}
+
+// Whether this is the same stone in the same cells, however it was turned to get there.
+pub fn Seat.is_same_as(self, other: Seat) -> Bool {
+  @stone == other.stone and @covers_just(other.cells())
 }

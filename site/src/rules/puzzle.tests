@@ -1,3 +1,5 @@
+import ./fixtures { seat }
+
 const cup = """
   #..#
   #..#
@@ -28,4 +30,12 @@ test "a puzzle is refused if a spare stone might win it with fewer than its plan
   tall = "#..#\n#..#\n#..#\n#i~#\n#bb#"
   expect drawn(tall, "bi", "") is not none
   expect drawn(tall, "bi", "e") is none
+}
+
+test "a seat is the same as another if it has the same stone in the same cells" {
+  flat = seat(:twig, 3, 0)
+  expect flat.is_same_as(flat) and flat.is_same_as(seat(:twig, 3, 0, turns: 2))
+  expect not flat.is_same_as(seat(:twig, 3, 0, turns: 1)) and not flat.is_same_as(seat(:twig, 4, 0))
+  expect seat(:bean, 3, 0).is_same_as(seat(:bean, 4, 0, turns: 2))
+  expect not seat(:pip, 3, 0).is_same_as(flat) and not flat.is_same_as(seat(:pip, 3, 0))
 }
