@@ -1,15 +1,10 @@
-import ../rules/carry { Move }
+import ../rules/fixtures
 import ../rules/levels
-import ../rules/stones { Pose }
 
 // How far she reaches from her feet as she hovers, measured in Chromium with her wings up.
 const to_wing_tip = 3.85
 const to_tail_tip = 2.72
 const to_beak_tip = 2.45
-
-const moves: List<Move> = [
-  :slide(:down), :slide(:up), :slide(:left), :slide(:right), :turn(:left), :turn(:right),
-]
 
 // The page keeps its words above the frame or to its left, and its buttons outside it.
 fn expect_in_frame(game: Game, frame: Frame) {
@@ -28,17 +23,7 @@ fn expect_always_in_frame(number: Int) {
   puzzle = levels.numbered(number).puzzle
   frame = Frame.for_play(puzzle)
   for stone in puzzle.stones {
-    var start = Game(puzzle)
-    expect start.pick_up(stone)
-    var waiting: List<Game> = [start], seen = Set<Pose>()
-    while waiting.pop() is some(game) {
-      if not seen.add((game.beak?.pose else panic("her beak is empty")).wrapped()) { continue }
-      expect_in_frame(game, frame)
-      for move in moves {
-        var next = copy game
-        if next.move(move) { waiting.push(next) }
-      }
-    }
+    for _, game in fixtures.carried_everywhere(Game(puzzle), stone) { expect_in_frame(game, frame) }
   }
 }
 

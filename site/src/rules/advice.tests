@@ -1,16 +1,7 @@
-import ./grid { Cell }
+import ./fixtures { game_at, seat }
 import ./levels
 import ./outlook
 import ./plain
-import ./stones { Pose, Stone }
-
-fn seat(stone: Stone, x: Int, y: Int, turns: Int = 0) -> Seat {
-  Seat { stone, pose: Pose { at: Cell { x, y }, turns } }
-}
-
-fn game_at(pitcher: Int, seats: [Seat]) -> Game {
-  plain.after(Game(levels.numbered(pitcher).puzzle), seats)
-}
 
 // Asks afresh before each stone, and holds her to every count that she gives.
 fn followed(start: Game) -> Game {

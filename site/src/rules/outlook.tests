@@ -1,8 +1,10 @@
-import ./puzzle { Seat }
+import ./fixtures { seat }
 import ./levels
-import ./stones { Pose, Stone }
+import ./plain
+import ./puzzle { Seat }
 import ./replay
 import ./route
+import ./stones { Stone }
 
 // From the floor up, the rows hold 3, 3, 2, 2, 2, 2 and 2 cells. The mark is 3 rows up.
 const jar = """
@@ -15,28 +17,23 @@ const jar = """
   #oo~#
   """
 
-fn after(spares: Str, seats: [Seat]) -> Game {
-  start = Game(puzzle.drawn(jar, "o", spares) else panic("the jar is misdrawn"))
-  replay.all_or_none(start, seats) else panic("a seat can't be reached")
-}
-
-fn seat(stone: Stone, x: Int, y: Int, turns: Int = 0) -> Seat {
-  Seat { stone, pose: Pose { at: Cell { x, y }, turns } }
+fn jar_with(spares: Str, seats: [Seat]) -> Game {
+  plain.after(Game(puzzle.drawn(jar, "o", spares) else panic("the jar is misdrawn")), seats)
 }
 
 test "the shortfall is the stone that has yet to go under the mark" {
-  expect shortfall(after("t", [])) == 4
-  expect shortfall(after("t", [seat(:twig, 1, 1, turns: 1)])) == 1
-  expect shortfall(after("t", [seat(:loaf, 1, 0)])) == 0
+  expect shortfall(jar_with("t", [])) == 4
+  expect shortfall(jar_with("t", [seat(:twig, 1, 1, turns: 1)])) == 1
+  expect shortfall(jar_with("t", [seat(:loaf, 1, 0)])) == 0
 }
 
 test "the crow drinks at the mark" {
-  expect verdict(after("t", [])) == :thirsty
-  expect verdict(after("t", [seat(:loaf, 1, 0)])) == :drinking
+  expect verdict(jar_with("t", [])) == :thirsty
+  expect verdict(jar_with("t", [seat(:loaf, 1, 0)])) == :drinking
 }
 
 test "there's no hope once the stones that are left can't get in" {
-  expect verdict(after("t", [seat(:twig, 2, 1, turns: 1)])) == :no_way_in
+  expect verdict(jar_with("t", [seat(:twig, 2, 1, turns: 1)])) == :no_way_in
 }
 
 test "there's hope while the stones can get to just enough room" {
@@ -45,31 +42,31 @@ test "there's hope while the stones can get to just enough room" {
 }
 
 test "there's no hope once too much stone is above the mark" {
-  game = after("t", [seat(:twig, 1, 1, turns: 1), seat(:loaf, 1, 3)])
+  game = jar_with("t", [seat(:twig, 1, 1, turns: 1), seat(:loaf, 1, 3)])
   expect shortfall(game) == 1 and verdict(game) == :too_little_stone
 }
 
 test "there's no hope once a dry plug has caught the water, whatever is left on the bank" {
-  game = after(each("b", "bi"), [seat(:bean, 1, 0, turns: 1), seat(:loaf, 1, 2)])
+  game = jar_with(each("b", "bi"), [seat(:bean, 1, 0, turns: 1), seat(:loaf, 1, 2)])
   expect shortfall(game) == 1 and verdict(game) == :plugged
   expect not can_reach(game, 1)
 }
 
 test "a hollow is a pocket under the mark with no way to the neck" {
-  expect hollows(after("t", []).space, 3).is_empty()
-  expect hollows(after("t", [seat(:twig, 1, 1, turns: 1)]).space, 3).is_empty()
-  expect hollows(after("t", [seat(:loaf, 1, 0)]).space, 3)
+  expect hollows(jar_with("t", []).space, 3).is_empty()
+  expect hollows(jar_with("t", [seat(:twig, 1, 1, turns: 1)]).space, 3).is_empty()
+  expect hollows(jar_with("t", [seat(:loaf, 1, 0)]).space, 3)
     == [[Cell { x: 3, y: 0 }, Cell { x: 3, y: 1 }]]
 
-  split = after("b", [seat(:bean, 2, 0, turns: 1), seat(:loaf, 1, 2)])
+  split = jar_with("b", [seat(:bean, 2, 0, turns: 1), seat(:loaf, 1, 2)])
   expect hollows(split.space, 3).map(pocket => pocket.size) == [2, 2]
 }
 
 test "a cell is out of reach if it's open to the neck, but no stone that's left can get to it" {
   // The twig stands in the middle column, and leaves a shaft to its left and a hollow to its right.
   seats = [seat(:twig, 2, 1, turns: 1)]
-  expect Set.of(out_of_reach(after("t", seats))) == Set.of([0, 1, 2].map(y => Cell { x: 1, y }))
-  expect out_of_reach(after("ti", seats)).is_empty()
+  expect Set.of(out_of_reach(jar_with("t", seats))) == Set.of([0, 1, 2].map(y => Cell { x: 1, y }))
+  expect out_of_reach(jar_with("ti", seats)).is_empty()
 }
 
 test "a cell that a stone can still be seated in isn't out of reach, though the game is lost" {
@@ -79,7 +76,8 @@ test "a cell that a stone can still be seated in isn't out of reach, though the 
 }
 
 // The game after each choice of a stone, and of one of the eight lowest poses that it can get to.
-fn played(number: Int, choices: [(u8, u8)]) -> List<Game> {
+// Unlike `plain.played`, it plays on once the game is lost.
+fn games_from_choices(number: Int, choices: [(u8, u8)]) -> List<Game> {
   var game = Game(levels.numbered(number).puzzle), games = List<Game>()
   for (which, where_to) in choices {
     if game.bank.is_empty() or game.is_won() { break }
@@ -96,7 +94,7 @@ fn played(number: Int, choices: [(u8, u8)]) -> List<Game> {
 test "what's out of reach is judged as the loss is, and no stone can get to any of it" (
   choices: [(u8, u8); 3],
 ) {
-  for game in played(1, choices) {
+  for game in games_from_choices(1, choices) {
     if verdict(game) != :no_way_in { continue }
     marked = out_of_reach(game)
     within_reach = game.space.room_below(game.puzzle.mark) - waste(game).hollow_cells - marked.size
@@ -119,7 +117,7 @@ test "a game that follows the plan is never called hopeless" {
   var game = Game(puzzle)
   for planned in puzzle.plan {
     expect verdict(game) == :thirsty
-    game = replay.one_seat(game, planned) else panic("the plan can't be followed")
+    game = plain.after(game, [planned])
   }
 
   expect verdict(game) == :drinking
@@ -127,7 +125,7 @@ test "a game that follows the plan is never called hopeless" {
 
 test "a game that's called hopeless is never won afterward" (choices: [(u8, u8); 6]) {
   var is_hopeless = false
-  for game in played(2, choices) {
+  for game in games_from_choices(2, choices) {
     expect not (is_hopeless and game.is_won())
     is_hopeless = is_hopeless or verdict(game) is not :thirsty | :drinking
   }
@@ -140,7 +138,7 @@ test "a game isn't called hopeless when one more stone would let the next turn i
   var game = Game(levels.numbered(number).puzzle)
   for (stone, x, y, turns) in seats {
     expect verdict(game) == :thirsty
-    game = replay.one_seat(game, seat(stone, x, y, turns: turns)) else panic("it can't be seated")
+    game = plain.after(game, [seat(stone, x, y, turns: turns)])
   }
 
   expect game.is_won()

@@ -1,14 +1,9 @@
 import json
-import ./grid { Cell }
-import ./stones { Pose }
-
-fn jug_with(seats: [Seat]) -> Game {
-  replay.all_or_none(Game(levels.all[0].puzzle), seats) else panic("a seat can't be reached")
-}
+import ./fixtures { game_at }
 
 fn long_win() -> Game {
   plan = levels.all[0].puzzle.plan
-  jug_with([Seat { stone: :pip, pose: Pose { at: Cell { x: 4, y: 5 } } }] + plan)
+  game_at(1, [fixtures.seat(:pip, 4, 5)] + plan)
 }
 
 // Saves a game as a tab does that's showing the one that's kept.
@@ -18,11 +13,11 @@ fn Progress.play_on(edit self, pitcher: Int, to: Game) {
 
 test "the win with the fewest stones is kept" {
   var progress = Progress {}
-  progress.play_on(1, jug_with(levels.all[0].puzzle.plan[..2]))
+  progress.play_on(1, game_at(1, levels.all[0].puzzle.plan[..2]))
   expect progress.best(1) is none and progress.latest.seats.size == 2
   progress.play_on(1, long_win())
   expect progress.best(1)?.seated.size == 4
-  progress.play_on(1, jug_with(levels.all[0].puzzle.plan))
+  progress.play_on(1, game_at(1, levels.all[0].puzzle.plan))
   progress.play_on(1, long_win())
   expect progress.best(1)?.seated.size == 3 and progress.best(2) is none
 }
@@ -65,22 +60,22 @@ test "any saved seat can be tried" (seat: Seat) {
 }
 
 test "a saved seat that's absurdly far away is refused" {
-  seat = Seat { stone: :twig, pose: Pose { at: Cell { x: 0, y: Int.max_value() }, turns: -13 } }
+  seat = fixtures.seat(:twig, 0, Int.max_value(), turns: -13)
   expect Progress { wins: [Attempt { pitcher: 1, seats: [seat] }] }.best(1) is none
 }
 
 test "a game is only kept in place of the one that it came from" {
   plan = levels.all[0].puzzle.plan
-  pip = Seat { stone: :pip, pose: Pose { at: Cell { x: 4, y: 5 } } }
-  moved_pip = Seat { stone: :pip, pose: Pose { at: Cell { x: 1, y: 5 } } }
+  pip = fixtures.seat(:pip, 4, 5)
+  moved_pip = fixtures.seat(:pip, 1, 5)
   var progress = Progress { latest: Attempt { seats: [pip, plan[0]] } }
   others: List<List<Seat>> = [[], [pip], [plan[0], pip], [moved_pip, plan[0]], [pip] + plan[..2]]
   for other in others {
-    expect progress.advance(1, jug_with(other), long_win()) fails Outdated {}
+    expect progress.advance(1, game_at(1, other), long_win()) fails Outdated {}
   }
 
   expect progress.latest.seats == [pip, plan[0]] and progress.wins.is_empty()
-  progress.advance(1, jug_with([pip, plan[0]]), long_win())
+  progress.advance(1, game_at(1, [pip, plan[0]]), long_win())
   expect progress.keeps(1, long_win()) and progress.best(1) is not none
 }
 

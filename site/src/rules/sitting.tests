@@ -1,3 +1,4 @@
+import ./fixtures { carried_everywhere, pose_in }
 import ./grid { Cell }
 import ./levels
 import ./plain
@@ -57,30 +58,6 @@ test "Undo takes back the last seat or the Start over since, whatever else was d
     expect sitting.can_undo() == not (seats.is_empty() and on_offer.is_empty())
   }
 }
-
-const every_move: List<Move> = [
-  :slide(:down), :slide(:up), :slide(:left), :slide(:right), :turn(:left), :turn(:right),
-]
-
-// A game for each pose that a player can bring a stone to, found by trying every key.
-fn carried_everywhere(game: Game, stone: Stone) -> Map<Pose, Game> {
-  var start = copy game
-  expect start.pick_up(stone)
-  var waiting: List<Game> = [start], games = Map<Pose, Game>()
-  while waiting.pop() is some(next) {
-    if games.has(pose_in(next)) { continue }
-    for move in every_move {
-      var moved = copy next
-      if moved.move(move) { waiting.push(moved) }
-    }
-
-    games[pose_in(next)] = next
-  }
-
-  games
-}
-
-fn pose_in(game: Game) -> Pose { (game.beak?.pose else panic("her beak is empty")).wrapped() }
 
 // Swaps `first` for `second` at each spot in the pitcher that it can get to. It returns at how many
 // the first way that fits has no path.
