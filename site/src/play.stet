@@ -6,6 +6,7 @@ import ./rules/game { Game }
 import ./rules/grid { Cell }
 import ./rules/levels { Level }
 import ./rules/outlook { Verdict }
+import ./rules/reach
 import ./rules/sitting { Sitting }
 import ./rules/stones { Stone }
 import ./saving
@@ -33,7 +34,7 @@ pub live held: Stone? = @game.beak?.stone
 
 // It's none unless the game was lost for want of a way in.
 pub live out_of_reach: List<Cell>? = if @verdict == :no_way_in {
-  outlook.out_of_reach(@game)
+  reach.out_of_reach(@game)
 } else {
   none
 }

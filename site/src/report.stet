@@ -2,7 +2,7 @@
 import icons { Icon }
 import ./play
 import ./rules/game { Game }
-import ./rules/outlook
+import ./rules/tally
 import ./words
 
 pub view Report() {
@@ -15,7 +15,7 @@ pub view Report() {
         if @is_won { "She drinks!" } else { "Still thirsty" }
       </h3>
       if @is_won {
-        <Feathers count={outlook.feathers(@game.seated.size, @game.puzzle.plan.size)}/>
+        <Feathers count={tally.feathers(@game.seated.size, @game.puzzle.plan.size)}/>
       }
       <p>{words.moral(play.verdict, @game)}</p>
     </div>
@@ -34,7 +34,7 @@ pub view Report() {
 }
 
 view Tally(game: Game, out_of_reach: Size?) {
-  live waste = outlook.waste(game)
+  live waste = tally.waste(game)
 
   <dl class="tally">
     <div>

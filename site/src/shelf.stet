@@ -6,7 +6,7 @@ import ./play
 import ./report { Feathers }
 import ./rules/game { Game }
 import ./rules/levels { Level }
-import ./rules/outlook
+import ./rules/tally
 import ./saving
 
 pub view Shelf(on.close) {
@@ -37,7 +37,7 @@ pub view Shelf(on.close) {
 view Choice(level: Level, on.choose) {
   live best = saving.progress.best(level.number)
   live feathers = if @best is some(game) {
-    outlook.feathers(game.seated.size, level.puzzle.plan.size)
+    tally.feathers(game.seated.size, level.puzzle.plan.size)
   } else {
     0
   }

@@ -1,13 +1,13 @@
 // Marks on what has gone to waste in a pitcher.
 import ../rules/game { Game }
 import ../rules/grid { Cell }
-import ../rules/outlook
+import ../rules/tally
 import ./outline
 
 // The hollows show as soon as they're shut in. Dry stone only shows at the end, since until then
 // the water may still rise over it.
 pub view Waste(game: Game, is_finished: Bool, out_of_reach: [Cell]) {
-  live hollows = outlook.hollows(game.space, game.puzzle.mark)
+  live hollows = tally.hollows(game.space, game.puzzle.mark)
 
   <g class="waste">
     <Hatching id="hollow-hatching" degrees={45}/>

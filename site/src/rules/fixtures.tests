@@ -5,6 +5,8 @@ import ./grid { Cell }
 import ./levels
 import ./plain
 import ./puzzle { Seat }
+import ./replay
+import ./route
 import ./stones { Pose, Stone }
 
 pub fn seat(stone: Stone, x: Int, y: Int, turns: Int = 0) -> Seat {
@@ -28,6 +30,37 @@ const bent = """
 
 pub fn bent_game() -> Game {
   Game(puzzle.drawn(bent, "o", "tb") else panic("the pitcher is misdrawn"))
+}
+
+// From the floor up, the rows hold 3, 3, 2, 2, 2, 2 and 2 cells. The mark is 3 rows up.
+const jar = """
+  #..##
+  #..##
+  #..##
+  #..##
+  #~~##
+  #oo~#
+  #oo~#
+  """
+
+pub fn jar_with(spares: Str, seats: [Seat]) -> Game {
+  plain.after(Game(puzzle.drawn(jar, "o", spares) else panic("the jar is misdrawn")), seats)
+}
+
+// The game after each choice of a stone, and of one of the eight lowest poses that it can get to.
+// Unlike `plain.played`, it plays on once the game is lost.
+pub fn games_from_choices(number: Int, choices: [(u8, u8)]) -> List<Game> {
+  var game = Game(levels.numbered(number).puzzle), games = List<Game>()
+  for (which, where_to) in choices {
+    if game.bank.is_empty() or game.is_won() { break }
+    stone = game.bank[Int(which) % game.bank.size]
+    lowest_first = route.poses(game.space, stone).sorted_by(pose => pose.at.y)
+    game =
+      replay.one_seat(game, Seat { stone, pose: lowest_first[Int(where_to) % 8] }) else continue
+    games.push(game)
+  }
+
+  games
 }
 
 // This isn't route.stet's list, since it's used to check that search.

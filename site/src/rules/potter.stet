@@ -3,12 +3,12 @@
 import random { Rng }
 import ./carry
 import ./grid { Span }
-import ./outlook
 import ./puzzle { Puzzle, Seat }
 import ./replay
 import ./route
 import ./space { Space }
 import ./stones { Stone }
+import ./tally
 
 const spares: List<Stone> = [:elbow, :bean]
 const width = 11
@@ -121,6 +121,6 @@ fn awkwardness(space: Space, mark: Int, seat: Seat) -> Int {
   rest = space.without(cells)
   height = 10 * cells.sum(cell => cell.y) / cells.size
   gaps = cells.sum(cell => cell.neighbors().count(it => it.y <= cell.y and rest.open.has(it)))
-  shut_in = outlook.hollows(rest, mark).sum(pocket => pocket.size)
+  shut_in = tally.hollows(rest, mark).sum(pocket => pocket.size)
   height + 7 * gaps + 12 * shut_in
 }
