@@ -22,10 +22,7 @@ pub fn can_reach(game: Game, needed: Int) -> Bool {
   }
 
   mark = game.puzzle.mark
-  most_left = game.space.room_below(mark) - needed
-  unreached = room_beyond_reach(game, most_left)
-  if unreached.room_below(mark) <= most_left { return true }
-
+  :all_but(unreached) = search(game, needed) else return true
   prove every later: Game {
     if game.can_become(later) { later.space.room_below(mark) >= unreached.room_below(mark) }
   } by {
@@ -57,9 +54,9 @@ pub fn out_of_reach(game: Game) -> List<Cell> {
     }
   }
 
+  // If the stones can get to every cell under the mark, then none is out of reach.
   mark = game.puzzle.mark
-  unreached = room_beyond_reach(game, 0)
-  if unreached.room_below(mark) == 0 { return [] }
+  :all_but(unreached) = search(game, game.space.room_below(mark)) else return []
   unreached.without(shut_in(game)).open.keys().filter(cell => cell.y < mark)
 }
 
@@ -67,28 +64,40 @@ fn shut_in(game: Game) -> List<Cell> {
   tally.hollows(game.space, game.puzzle.mark).flat_map(pocket => pocket)
 }
 
-// The room that's beyond the leeway of every stone on the bank. The search stops early, with more
-// room than that, once no more than `most_left` cells of it are under the mark.
-fn room_beyond_reach(game: Game, most_left: Int) -> Space {
+// Either the stones can get to enough cells, or this has all of the room that's beyond the leeway
+// of every one of them.
+type Reach = enough | all_but(Space)
+
+// Tries each stone on the bank, until between them they've got to `needed` cells under the mark.
+fn search(game: Game, needed: Int) -> Reach {
   proved require game.beak is none
 
-  spec is_whole_search = result.room_below(game.puzzle.mark) > most_left
-  claim result.is_within(game.space)
-  claim every cell in game.space.open {
-    if is_beyond(cell, game.space, game.bank) { result.open.has(cell) }
-  }
-
-  claim if is_whole_search {
-    every cell in result.open { is_beyond(cell, game.space, game.bank) }
-  }
-
-  // All of it is still open however the game goes on.
-  claim if is_whole_search {
-    every later: Game {
-      if game.can_become(later) { result.is_within(later.space) }
+  // It's only enough if all that's beyond them fits in a room with that many fewer cells.
+  spec mark = game.puzzle.mark
+  claim if result is :enough {
+    any room: Space {
+      has_all_beyond(room, game) and room.room_below(mark) + needed <= game.space.room_below(mark)
     }
   }
 
+  // Otherwise they fall short, and the room is just what's beyond them.
+  claim if result is :all_but(room) and needed > 0 {
+    room.room_below(mark) + needed > game.space.room_below(mark)
+  }
+
+  claim if result is :all_but(room) {
+    has_all_beyond(room, game)
+      and every cell in room.open { is_beyond(cell, game.space, game.bank) }
+  }
+
+  // All of that room is still open however the game goes on.
+  claim if result is :all_but(room) {
+    every later: Game {
+      if game.can_become(later) { room.is_within(later.space) }
+    }
+  }
+
+  most_left = game.space.room_below(game.puzzle.mark) - needed
   var unreached = copy game.space
 
   // The smallest stones reach the most, so trying them first usually ends the search at once.
@@ -105,7 +114,10 @@ fn room_beyond_reach(game: Game, most_left: Int) -> Space {
     reached = leeway.cells(game.space, stone).keys()
     spec before = unreached
     unreached = unreached.without(reached)
-    if unreached.room_below(game.puzzle.mark) <= most_left { return unreached }
+    if unreached.room_below(game.puzzle.mark) <= most_left {
+      prove has_all_beyond(unreached, game)
+      return :enough
+    }
 
     // The proof is unsteady without these two steps.
     prove never_gets_into(unreached, game.space, stone)
@@ -120,7 +132,14 @@ fn room_beyond_reach(game: Game, most_left: Int) -> Space {
     stays_open(unreached, game, later)
   }
 
-  unreached
+  :all_but(unreached)
+}
+
+// Whether this is a part of the game's room, with every cell that's beyond the stones on the bank.
+spec fn has_all_beyond(room: Space, game: Game) -> Bool {
+  room.is_within(game.space) and every cell in game.space.open {
+    if is_beyond(cell, game.space, game.bank) { room.open.has(cell) }
+  }
 }
 
 spec fn is_beyond(cell: Cell, space: Space, stones: [Stone]) -> Bool {
