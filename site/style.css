@@ -21,7 +21,17 @@ button:not(.primary, .ghost, .plain) { background-color: color-mix(in oklab, var
 dialog { background: var(--paper); }
 h2, h3 { font-family: var(--font-heading); }
 
-/* On a wide screen the pitcher stands in the middle, with words to its left and buttons to its right. */
+/*
+  The page has three layouts.
+
+    wide        Over 56rem wide and over 30rem high.
+    sideways    Up to 30rem high, and over 34rem wide, as a phone on its side is.
+    upright     Any other window, such as a phone's or a tablet's.
+
+  A media query can't use a variable, so bank.css, controls.css and report.css repeat these limits. Change them all together. A limit that ends in .01 means "over".
+*/
+
+/* In the wide layout, the pitcher stands in the middle, with words to its left and buttons to its right. */
 .game {
   display: grid;
   grid-template:
@@ -100,6 +110,7 @@ h2, h3 { font-family: var(--font-heading); }
 /* The crow flies right up to its edges, so it mustn't overlap any words. */
 .stage { grid-area: stage; z-index: 1; min-height: 0; margin-bottom: -0.7rem; }
 
+/* The shore is the bank's whole cell of the grid, and the ground is the earth that's drawn in it. They only differ in the sideways layout. */
 .shore { grid-area: ground; }
 
 .ground {
@@ -113,7 +124,7 @@ h2, h3 { font-family: var(--font-heading); }
   * { animation: none !important; transition: none !important; }
 }
 
-/* On a phone or a tall window, everything is in one column, with the buttons under the thumbs. The names go beside the tools, which leaves the crow room to hover under the figures. */
+/* In the upright layout, everything is in one column, with the buttons under the thumbs. The names go beside the tools, which leaves the crow room to hover under the figures. */
 @media (max-width: 56rem) and (min-height: 30.01rem), (max-width: 34rem) {
   .game {
     grid-template:
@@ -142,7 +153,7 @@ h2, h3 { font-family: var(--font-heading); }
   .news { font-size: 1rem; line-height: 1.25; min-height: 2.5em; }
 }
 
-/* A phone on its side has no height to spare, so the bank moves beside the pitcher. A window that's too narrow for that scrolls. */
+/* The sideways layout has no height to spare, so the bank moves beside the pitcher. A window that's too narrow for that stays upright, and scrolls. */
 @media (max-height: 30rem) and (min-width: 34.01rem) {
   .game {
     grid-template:
@@ -159,6 +170,8 @@ h2, h3 { font-family: var(--font-heading); }
   .gauge div { padding-top: 0.1rem; }
   .tools { padding: 0.4rem 0.6rem 0 0; }
   .stage { margin: 0; padding: 0 0 0.4rem; }
+
+  /* bank.css measures its stones against the shore. The ground can't be that container, since its height comes from the stones. */
   .shore { container-type: size; display: grid; align-content: end; }
   .ground { min-height: 0; padding: 0.3rem; border-top-right-radius: 18px; }
   .panel { justify-self: center; width: calc(100% - 0.5rem); margin-bottom: 0.4rem; padding: 0.6rem; gap: 0.4rem; }

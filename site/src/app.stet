@@ -28,6 +28,7 @@ view Page() {
         label={words.description(play.level.name, play.game)}
       />
     </div>
+    // The shore is all the room that the bank may take, and the ground is what it does take.
     <div class="shore"><div class="ground"><Bank/></div></div>
     <Panel/>
   </main>

@@ -36,14 +36,14 @@ svg { font-size: var(--cell); overflow: visible; transition: translate 0.15s; po
 span { font: italic 0.9rem var(--font-heading); }
 .dent { fill: #2b1508; opacity: 0.3; }
 
-/* On a small screen, the stones may take several rows. */
+/* In the upright and sideways layouts of style.css, the stones may take several rows. */
 @media (max-width: 56rem), (max-height: 30rem) {
   .bank { --small-cell: min(2.8vmax, 42vmin / var(--stones)); --cell: var(--small-cell); gap: 0; }
   button { padding: 0.35rem 0.4rem; grid-template-rows: 1fr; min-height: 2.75rem; place-items: center; }
   span { display: none; }
 }
 
-/* Beside the pitcher, no stone takes more than its share of the room that the figures leave. None is over four cells wide or three high. */
+/* In the sideways layout, no stone takes more than its share of the room that the figures leave. That room is .shore, which cqw and cqh measure. None is over four cells wide or three high. */
 @media (max-height: 30rem) and (min-width: 34.01rem) {
   .bank {
     --share-across: calc((100cqw - 0.7rem) / var(--columns));

@@ -43,10 +43,7 @@ view Place(stone: Stone) {
     on.pointermove={pointing.drag_from_bank(event, stone)}
     on.pointerup={pointing.cancel(event)}
     on.pointercancel={pointing.cancel(event)}
-    on.click={
-      if pointing.was_dragged and event.click_count > 0 { return }
-      if not @is_held { play.choose(stone) } else if event.click_count < 2 { play.put_back() }
-    }
+    on.click={pointing.click_on_bank(event, stone)}
   >
     <Lying stone={stone} is_here={@is_here}/>
     <span>{stone.name}</span>

@@ -1,4 +1,4 @@
-// Leading the stone in the beak with a mouse or a finger.
+// Picking a stone and leading it, with a mouse or a finger.
 import page
 import extra/gestures
 import ./hint
@@ -18,8 +18,8 @@ var pointers = gestures.Pointers.new()
 // missed the stone.
 var grab: Cell? = none
 
-// A browser ends a drag from a button with a click, which mustn't put the stone back.
-pub var was_dragged = false
+// Whether the last press on the bank turned into a drag. It stays set until the next press there.
+var was_dragged = false
 
 fn cell_under(event: PointerEvent) -> Cell? {
   box = try page.rect("#scene")
@@ -59,6 +59,18 @@ pub fn drag_from_bank(event: PointerEvent, stone: Stone) {
   if not @was_dragged { play.pick_up(stone) }
   @was_dragged = true
   if cell_under(event) is some(cell) and cell.x >= 0 and cell.y >= 0 { slide.pull_toward(cell) }
+}
+
+// A click on a stone chooses it, and a click on the held stone's dent puts it back.
+pub fn click_on_bank(event: PointerEvent, stone: Stone) {
+  // A browser ends a drag from a button with a click, which mustn't put the stone back. A click by
+  // Enter or Space has a count of 0, and is never the end of a drag.
+  is_by_key = event.click_count == 0
+  if @was_dragged and not is_by_key { return }
+
+  // The first click of a double click has picked the stone up, so the second leaves it there.
+  is_repeat = event.click_count >= 2
+  if play.held != stone { play.choose(stone) } else if not is_repeat { play.put_back() }
 }
 
 // A tap on the stone turns it, and a tap anywhere else leads it there.

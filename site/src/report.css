@@ -39,6 +39,7 @@
   from { opacity: 0; translate: 0 0.5rem; }
 }
 
+/* The upright and sideways layouts of style.css have less height for the report. */
 @media (max-width: 56rem), (max-height: 30rem) {
   .report { gap: 0.4rem; }
   .verdict h3 { font-size: 1.3rem; }
