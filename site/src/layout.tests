@@ -12,6 +12,10 @@ const windows: List<(Int, Int)> = [
   (897, 544), (900, 1200), (1024, 768), (1100, 700), (1280, 720), (1920, 1080),
 ]
 
+// The bank is also tried in this one, where it once hid "Fewest possible" at some of the wheel's
+// pitchers.
+const bank_windows: List<(Int, Int)> = windows + [(667, 331)]
+
 const words = ".masthead h1, .brief h2, .story, .gauge dt, .gauge dd"
 const in_panel = ".panel :is(.news:not(.sr-only), button, h3, .verdict p, .feathers, dt, dd)"
 
@@ -22,9 +26,21 @@ fn is_inside(box: BoundingBox, outer: BoundingBox) -> Bool {
     and box.y + box.height <= outer.y + outer.height
 }
 
-fn faults_at(tab: BrowserTab, width: Int, height: Int) -> List<Text> {
-  tab.resize(width, height)
-  window = BoundingBox { x: 0.0, y: 0.0, width: F64(width), height: F64(height) }
+// Resizes the tab to each window in turn, and gathers what `check` finds there. That's given the
+// window's own box.
+fn faults_in(
+  tab: BrowserTab,
+  sizes: [(Int, Int)],
+  check: fn(BrowserTab, BoundingBox) -> List<Text>,
+) -> List<Text> {
+  sizes.flat_map(((width, height)) => {
+    tab.resize(width, height)
+    window = BoundingBox { x: 0.0, y: 0.0, width: F64(width), height: F64(height) }
+    check(tab, window).map(fault => "{width} by {height}: {fault}")
+  })
+}
+
+fn page_faults(tab: BrowserTab, window: BoundingBox) -> List<Text> {
   panel = tab.bounding_box(css(".panel"))
   var faults = List<Text>()
   if not tab.bounding_boxes(css(in_panel)).all(box => is_inside(box, panel))
@@ -54,7 +70,7 @@ fn faults_at(tab: BrowserTab, width: Int, height: Int) -> List<Text> {
     faults.push("the sun is behind the words")
   }
 
-  faults.map(fault => "{width} by {height}: {fault}")
+  faults
 }
 
 fn any_overlap(boxes: [BoundingBox], others: [BoundingBox]) -> Bool {
@@ -63,7 +79,7 @@ fn any_overlap(boxes: [BoundingBox], others: [BoundingBox]) -> Bool {
 
 fn faults(tab: BrowserTab) -> List<Text> {
   wait(1s)
-  windows.flat_map(((width, height)) => faults_at(tab, width, height))
+  faults_in(tab, windows, page_faults)
 }
 
 test "everything fits on the screen, with the biggest pitcher" {
@@ -148,9 +164,7 @@ test "she doesn't cover the figures on an upright phone" {
   }
 }
 
-fn carrying_faults_at(tab: BrowserTab, width: Int, height: Int) -> List<Text> {
-  tab.resize(width, height)
-  window = BoundingBox { x: 0.0, y: 0.0, width: F64(width), height: F64(height) }
+fn carrying_faults(tab: BrowserTab, window: BoundingBox) -> List<Text> {
   stone = tab.bounding_box(css("#scene .held .edge"))
   var faults = List<Text>()
   if tab.bounding_boxes(css(".gauge dt, .gauge dd")).size != 6 { faults.push("a figure is hidden") }
@@ -163,7 +177,7 @@ fn carrying_faults_at(tab: BrowserTab, width: Int, height: Int) -> List<Text> {
     faults.push("the stone is out of view")
   }
 
-  faults.map(fault => "{width} by {height}: {fault}")
+  faults
 }
 
 // These are the smallest pitchers, the biggest, the narrowest, and those whose mouths are furthest
@@ -181,7 +195,7 @@ test "wherever she carries a stone, the words can be read and the stone can be s
   for moves in [">>>vv", "^^z", "<<<<<<", "z", "vv"] {
     keys(tab, moves)
     wait(1s)
-    found.append(windows.flat_map(((width, height)) => carrying_faults_at(tab, width, height)))
+    found.append(faults_in(tab, windows, carrying_faults))
   }
 
   expect found == []
@@ -208,36 +222,38 @@ test "a stone at the top corner of her range takes a tap and a drag in every win
   }
 }
 
-// How wide some pitchers are in each window, if no room is kept for the crow.
-const full_widths: List<(Int, List<F64>)> = [
-  (
-    1,
-    [
-      152.8, 198.4, 283.5, 443.2, 136.1, 101.2, 160.2, 188.7, 216.3, 238.8, 267.0, 239.1, 259.0,
-      351.3, 318.5, 328.5, 508.1,
-    ],
-  ),
-  (
-    3,
-    [
-      141.3, 189.7, 278.1, 489.2, 150.3, 107.1, 169.6, 199.7, 235.9, 260.5, 294.7, 264.0, 274.1,
-      371.7, 351.6, 362.6, 560.9,
-    ],
-  ),
-  (
-    1619,
-    [
-      100.2, 134.6, 200.7, 347.1, 106.6, 101.3, 160.3, 156.1, 169.4, 187.0, 209.1, 187.3, 259.1,
-      278.3, 249.4, 257.2, 397.9,
-    ],
-  ),
-]
+const measured_pitchers: List<Int> = [1, 3, 1619]
+
+// How wide each of those pitchers is in a window, if no room is kept for the crow.
+table full_widths(width: Int, height: Int) -> List<F64> {
+  320  | 568  => [152.8, 141.3, 100.2]
+  360  | 640  => [198.4, 189.7, 134.6]
+  390  | 800  => [283.5, 278.1, 200.7]
+  820  | 1100 => [443.2, 489.2, 347.1]
+  896  | 544  => [136.1, 150.3, 106.6]
+  568  | 320  => [101.2, 107.1, 101.3]
+  667  | 375  => [160.2, 169.6, 160.3]
+  740  | 360  => [188.7, 199.7, 156.1]
+  844  | 390  => [216.3, 235.9, 169.4]
+  932  | 430  => [238.8, 260.5, 187.0]
+  1280 | 480  => [267.0, 294.7, 209.1]
+  897  | 544  => [239.1, 264.0, 187.3]
+  900  | 1200 => [259.0, 274.1, 259.1]
+  1024 | 768  => [351.3, 371.7, 278.3]
+  1100 | 700  => [318.5, 351.6, 249.4]
+  1280 | 720  => [328.5, 362.6, 257.2]
+  1920 | 1080 => [508.1, 560.9, 397.9]
+  else        => panic("nothing was measured in that window")
+}
 
 test "the room that she needs makes a pitcher smaller by a tenth at most" {
   set_time_limit(120s)
-  (pitcher, widths) = full_widths[each(0..full_widths.size)]
-  tab = open_tab("/?pitcher={pitcher}")
-  for i, box in places(tab, css("#scene .clay")) { expect box.width >= 0.9 * widths[i] }
+  which = each(0..measured_pitchers.size)
+  tab = open_tab("/?pitcher={measured_pitchers[which]}")
+  for i, box in places(tab, css("#scene .clay")) {
+    (width, height) = windows[i]
+    expect box.width >= 0.9 * full_widths(width, height)[which]
+  }
 }
 
 // Where something is in each window.
@@ -326,7 +342,7 @@ test "on a small phone on its side, the bank leaves the figures clear and each s
   }
 
   tab = open_tab("/?pitcher={pitcher}")
-  expect faults_at(tab, width, height) == [] and player.gauge(tab) == figures
+  expect faults_in(tab, [(width, height)], page_faults) == [] and player.gauge(tab) == figures
   stones = levels.numbered(pitcher).puzzle.stones
   expect stones.size == count
   for stone in stones {
@@ -335,12 +351,12 @@ test "on a small phone on its side, the bank leaves the figures clear and each s
   }
 }
 
-fn bank_faults_at(tab: BrowserTab, width: Int, height: Int) -> List<Text> {
-  var faults = faults_at(tab, width, height)
+fn bank_faults(tab: BrowserTab, window: BoundingBox) -> List<Text> {
+  var faults = page_faults(tab, window)
   buttons = tab.bounding_boxes(css(".bank button"))
   for i, stone in tab.bounding_boxes(css(".bank svg")) {
     if not is_inside(stone, buttons[i]) or min(buttons[i].width, buttons[i].height) < 44.0 {
-      faults.push("{width} by {height}: stone {i + 1} is hard to tap")
+      faults.push("stone {i + 1} is hard to tap")
     }
   }
 
@@ -355,6 +371,5 @@ test "whichever stones are on the bank, they all fit and the figures can be read
   set_time_limit(120s)
   pitchers = levels.all.map(level => level.number) + crowded_banks + [levels.last_number]
   tab = open_tab("/?pitcher={pitchers[each(0..pitchers.size)]}")
-  expect (windows + [(667, 331)]).flat_map(((width, height)) => bank_faults_at(tab, width, height))
-    == []
+  expect faults_in(tab, bank_windows, bank_faults) == []
 }
