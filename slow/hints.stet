@@ -3,6 +3,13 @@
 // trying every seat in every order. It takes about six minutes on four cores.
 //
 //     stet build slow/hints.stet && tmp/hints
+//
+// It asks only in games that are still in play. Each seat is the lowest of one, three or ten that
+// are picked at random. These are its counts, and the slowest answer took 0.6 seconds in Chromium.
+//
+//     Pitchers              Games  Over five on the bank  Found a win  Sure of none  Gave up
+//     The shelf's           3,404  2,332                  2,471        916           17 (0.5%)
+//     1,200 of the wheel's  4,500  2,576                  3,637        862           1 (0.02%)
 import parallel
 import /site/src/rules/advice { Advice }
 import /site/src/rules/game { Game }
